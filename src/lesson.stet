@@ -1,0 +1,127 @@
+// One teacher and one pupil, a year at a time. They share nothing but what crosses the sky.
+import ./numbers { has_no_divisor, is_prime }
+import ./pupil { Character, Pupil }
+import ./radio { Direction, Reception, Signal, Sky }
+import ./teacher { Habit, Teacher }
+import ./theory { Theory }
+
+// A lesson has succeeded once this many discoveries have reached Earth.
+pub const discoveries_needed = 3
+
+// Each side hears first, and then sends. The theory is the pupil's, once it has heard.
+pub data Year {
+  earth_heard: Reception,
+  earth_sent: Signal?,
+  pupil_heard: Reception,
+  pupil_sent: Signal?,
+  theory: Theory?,
+}
+
+// A prime that the pupil found by itself, and the year in which it reached Earth.
+pub data Discovery { prime: Int, year: Int }
+
+pub type Lesson {
+  pub readonly sky: Sky,
+  pub readonly years: List<Year> = [],
+  pub readonly discoveries: List<Discovery> = [],
+}
+  claim every now, year in @years { is_on_time(@sky, @years, now, year) }
+  claim every discovery in @discoveries { is_earned(@sky, @years, discovery) }
+  claim every later in 0..@discoveries.size {
+    every earlier in 0..later { @discoveries[earlier].prime != @discoveries[later].prime }
+  }
+
+// Each side hears nothing until light has had time to cross, and from then on just what the other
+// sent that long ago, unless that year had static.
+spec fn is_on_time(sky: Sky, years: [Year], now: Int, year: Year) -> Bool {
+  then = now - sky.distance
+  if then < 0 {
+    return year.pupil_heard is :silence and year.earth_heard is :silence
+  }
+
+  then < years.size
+    and year.pupil_heard == sky.carry(:outbound, then, years[then].earth_sent)
+    and year.earth_heard == sky.carry(:homeward, then, years[then].pupil_sent)
+}
+
+// It's a prime, the pupil sent it on purpose, Earth heard it, and Earth had never sent it.
+spec fn is_earned(sky: Sky, years: [Year], discovery: Discovery) -> Bool {
+  then = discovery.year - sky.distance
+  0 <= then
+    and discovery.year < years.size
+    and has_no_divisor(discovery.prime)
+    and years[then].pupil_sent == :example(discovery.prime)
+    and years[then].theory is some(theory)
+    and theory.is_right()
+    and years[discovery.year].earth_heard == :clear(:example(discovery.prime))
+    and every year in 0..=discovery.year { not mentions(years[year].earth_sent, discovery.prime) }
+}
+
+spec fn mentions(sent: Signal?, number: Int) -> Bool {
+  sent is some(:example(said) | :correction(said)) and said == number
+}
+
+// Runs a lesson until it succeeds, or `max_years` have passed.
+pub fn teach(habits: Set<Habit>, character: Character, sky: Sky, max_years: Int) -> Lesson {
+  claim result.sky == sky
+  claim result.has_succeeded() or result.years.size >= max_years
+
+  var lesson = Lesson { sky }, teacher = Teacher(habits), pupil = Pupil(character)
+  while lesson.years.size < max_years and not lesson.has_succeeded() {
+    earth_heard = lesson.arriving(:homeward)
+    pupil_heard = lesson.arriving(:outbound)
+    earth_sent = teacher.respond(earth_heard)
+    pupil_sent = pupil.respond(pupil_heard)
+    lesson.years.push(Year {
+      earth_heard,
+      earth_sent,
+      pupil_heard,
+      pupil_sent,
+      theory: pupil.theory,
+    })
+
+    if lesson.new_discovery() is some(discovery) { lesson.discoveries.push(discovery) }
+  }
+
+  lesson
+}
+
+// What arrives in the year after those that have been recorded.
+fn Lesson.arriving(self, direction: Direction) -> Reception {
+  then = @years.size - @sky.distance
+  if then < 0 { return :silence }
+  @sky.carry(direction, then, @years[then].sent(direction))
+}
+
+pub fn Year.sent(self, direction: Direction) -> Signal? {
+  match direction {
+    :outbound => @earth_sent
+    :homeward => @pupil_sent
+  }
+}
+
+// Judges what Earth heard in the latest year.
+fn Lesson.new_discovery(self) -> Discovery? {
+  now = @years.size - 1
+  :clear(:example(prime)) = (try @years.last()).earth_heard else return none
+
+  // A pupil who believes in odd numbers sends plenty of primes, but only by luck.
+  theory = try @years[now - @sky.distance].theory
+  if not theory.is_right() or not is_prime(prime) { return none }
+  if @years.any(year => year.earth_sent?.number() == prime) { return none }
+  if @discoveries.any(earlier => earlier.prime == prime) { return none }
+  Discovery { prime, year: now }
+}
+
+pub fn Lesson.has_succeeded(self) -> Bool {
+  claim result == (@discoveries.size >= 3)
+
+  @discoveries.size >= discoveries_needed
+}
+
+// The year in which Earth knew that it had succeeded. The first signal goes out in year 0.
+pub fn Lesson.success_year(self) -> Int? {
+  claim (result is not none) == @has_succeeded()
+
+  @discoveries.get(discoveries_needed - 1)?.year
+}
