@@ -21,6 +21,7 @@ pub data Year {
 pub data Discovery { prime: Int, year: Int }
 
 pub type Lesson {
+  pub readonly pupil: Character,
   pub readonly sky: Sky,
   pub readonly years: List<Year> = [],
   pub readonly discoveries: List<Discovery> = [],
@@ -63,10 +64,11 @@ spec fn mentions(sent: Signal?, number: Int) -> Bool {
 
 // Runs a lesson until it succeeds, or `max_years` have passed.
 pub fn teach(habits: Set<Habit>, character: Character, sky: Sky, max_years: Int) -> Lesson {
-  claim result.sky == sky
+  claim identical(result.pupil, character) and result.sky == sky
   claim result.has_succeeded() or result.years.size >= max_years
 
-  var lesson = Lesson { sky }, teacher = Teacher(habits), pupil = Pupil(character)
+  var lesson = Lesson { pupil: character, sky }
+  var teacher = Teacher(habits), pupil = Pupil(character)
   while lesson.years.size < max_years and not lesson.has_succeeded() {
     earth_heard = lesson.arriving(:homeward)
     pupil_heard = lesson.arriving(:outbound)

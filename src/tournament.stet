@@ -1,0 +1,96 @@
+// Every teacher gives a lesson to every pupil.
+import random
+import ./lesson { Lesson, teach }
+import ./pupil { Character }
+import ./radio { Distance, Percent, Sky }
+import ./teacher { Habit }
+
+pub data Entrant { name: Text, habits: Set<Habit> }
+
+pub fn regulars() -> List<Entrant> {
+  [
+    Entrant { name: "Parrot", habits: Set.of([:repeat]) },
+    Entrant { name: "Plodder", habits: Set.of([:plod]) },
+    Entrant { name: "Pedant", habits: Set.of([:correct]) },
+    Entrant { name: "Hare", habits: Set.of([:leap]) },
+    Entrant { name: "Worrier", habits: Set.of([:repeat, :warn]) },
+    Entrant { name: "Tutor", habits: Set.of([:plod, :correct]) },
+  ]
+}
+
+// A pupil, and the static between it and Earth.
+pub data Planet { character: Character, sky: Sky }
+
+// Each planet depends only on the seed and its own position, so asking for more keeps the first.
+pub fn discover_planets(
+  count: Size,
+  distance: Distance,
+  static: Percent,
+  seed: Int,
+) -> List<Planet> {
+  List.filled_by(count, index => {
+    var rng = random.stream(seed, index)
+    character = Character.drawn(edit rng)
+    Planet { character, sky: Sky { distance, static, seed: rng.next() } }
+  })
+}
+
+// One teacher's lessons, in the order of the planets.
+pub data Standing { entrant: Entrant, lessons: List<Lesson> }
+
+pub fn Standing.success_years(self) -> List<Int> {
+  @lessons.filter_map(lesson => lesson.success_year())
+}
+
+// Lower is better: the fewest failures, and then the fewest years.
+pub fn Standing.score(self) -> (Int, Int) {
+  years = @success_years()
+  (@lessons.size - years.size, years.sum())
+}
+
+// Returns the standings, best first. Teachers who tie stay in the order that they entered.
+pub fn compete(entrants: [Entrant], planets: [Planet], max_years: Int) -> List<Standing> {
+  claim result.size == entrants.size
+  claim every standing in result { has_faced(standing, planets) }
+
+  standings = entrants.map(entrant => tour(entrant, planets, max_years))
+  standings.sorted_by(standing => standing.score())
+}
+
+spec fn has_faced(standing: Standing, planets: [Planet]) -> Bool {
+  standing.lessons.size == planets.size and every index, planet in planets {
+    standing.lessons[index].sky == planet.sky
+      and identical(standing.lessons[index].pupil, planet.character)
+  }
+}
+
+fn tour(entrant: Entrant, planets: [Planet], max_years: Int) -> Standing {
+  claim has_faced(result, planets)
+
+  lessons = planets.map(planet => teach(entrant.habits, planet.character, planet.sky, max_years))
+  Standing { entrant, lessons }
+}
+
+// A lesson that succeeded, with its teacher and the year of its success.
+pub data Triumph { teacher: Entrant, lesson: Lesson, year: Int }
+
+// A tie goes to the teacher who stands higher, and then to the earlier planet.
+pub fn quickest(standings: [Standing]) -> Triumph? {
+  claim if result is some(best) { best.lesson.success_year() == best.year }
+  claim every standing in standings {
+    every lesson in standing.lessons {
+      if lesson.success_year() is some(year) { result is some(best) and best.year <= year }
+    }
+  }
+
+  var best: Triumph? = none
+  for standing in standings {
+    for lesson in standing.lessons {
+      year = lesson.success_year() else continue
+      if best is some(leader) and leader.year <= year { continue }
+      best = Triumph { teacher: standing.entrant, lesson, year }
+    }
+  }
+
+  best
+}
