@@ -127,3 +127,14 @@ pub fn Lesson.success_year(self) -> Int? {
 
   @discoveries.get(discoveries_needed - 1)?.year
 }
+
+// Each theory that the pupil took up, with the year in which it did.
+pub fn Lesson.changes_of_mind(self) -> List<(Int, Theory)> {
+  var changes = List<(Int, Theory)>()
+  for now, year in @years {
+    theory = year.theory else continue
+    if changes.last()?.1 != theory { changes.push((now, theory)) }
+  }
+
+  changes
+}

@@ -8,7 +8,7 @@ import ./radio { Reception, Signal }
 pub table Habit | description: Str {
   repeat        | "says its last three primes again, and then one more"
   plod          | "sends the next three primes"
-  leap          | "rests a year, skips six primes, and sends the next three"
+  leap          | "rests a year, skips three primes, and sends the next three"
   warn          | "sends a square that nobody asked about: 9, 25, 49, 121 and so on"
   correct       | "corrects every wrong answer, however old"
   triage        | "corrects a wrong answer unless it has already corrected a subtler one"
@@ -16,7 +16,7 @@ pub table Habit | description: Str {
 
 const opening: List<Int> = [3, 5, 7]
 const phrase_length = 3
-const leap_length = 6
+const leap_length = 3
 
 pub type Teacher {
   habits: Set<Habit>,

@@ -20,7 +20,7 @@ fn broadcast(habits: [Habit], answers: [Int]) -> Text {
 test "each habit by itself" {
   expect broadcast([:repeat], [0; 8]) == "3 5 7 11 5 7 11 13"
   expect broadcast([:plod], [9, 15, 0, 0]) == "11 13 17 19"
-  expect broadcast([:leap], [0; 8]) == "- 31 37 41 - 71 73 79"
+  expect broadcast([:leap], [0; 8]) == "- 19 23 29 - 43 47 53"
   expect broadcast([:warn], [0; 4]) == "not-9 not-25 not-49 not-121"
   expect broadcast([:correct], [0, 9, 11, 25, 27]) == "- not-9 - not-25 not-27"
   expect broadcast([:triage], [9, 15, 25, 27, 35]) == "not-9 not-15 not-25 - not-35"
@@ -29,7 +29,7 @@ test "each habit by itself" {
 test "habits combine" {
   expect broadcast([:plod, :correct], [0, 9, 13, 15, 0]) == "11 not-9 13 not-15 17"
   expect broadcast([:plod, :warn], [0; 6]) == "not-9 11 13 17 not-25 19"
-  expect broadcast([:leap, :repeat], [0; 12]) == "3 5 7 11 - 37 41 43 37 41 43 47"
+  expect broadcast([:leap, :repeat], [0; 12]) == "3 5 7 11 - 23 29 31 23 29 31 37"
 }
 
 test "no mix of habits passes over a prime in an unbroken run" (answers: List<u8?>) {

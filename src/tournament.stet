@@ -7,14 +7,18 @@ import ./teacher { Habit }
 
 pub data Entrant { name: Text, habits: Set<Habit> }
 
+pub fn Entrant.recipe(self) -> Text {
+  Habit.all.filter(habit => @habits.has(habit)).map(habit => "{habit.name}").join("+")
+}
+
 pub fn regulars() -> List<Entrant> {
   [
     Entrant { name: "Parrot", habits: Set.of([:repeat]) },
     Entrant { name: "Plodder", habits: Set.of([:plod]) },
     Entrant { name: "Pedant", habits: Set.of([:correct]) },
-    Entrant { name: "Hare", habits: Set.of([:leap]) },
+    Entrant { name: "Hare", habits: Set.of([:leap, :correct]) },
     Entrant { name: "Worrier", habits: Set.of([:repeat, :warn]) },
-    Entrant { name: "Tutor", habits: Set.of([:plod, :correct]) },
+    Entrant { name: "Tutor", habits: Set.of([:plod, :triage]) },
   ]
 }
 

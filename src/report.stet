@@ -1,0 +1,53 @@
+// The standings, as text for a terminal.
+import unicode
+import ./lesson { Lesson }
+import ./theory { in_words }
+import ./tournament { Standing, Triumph }
+
+pub fn standings_table(standings: [Standing]) -> Text {
+  var rows: List<List<Text>> = [
+    ["", "Teacher", "Habits", "Taught", "Mean years", "Quickest", "Stale corrections"],
+  ]
+  for standing in standings {
+    rank = 1 + standings.count(other => other.score() < standing.score())
+    years = standing.success_years()
+    rows.push([
+      "{rank}",
+      standing.entrant.name,
+      standing.entrant.recipe(),
+      "{years.size}/{standing.lessons.size}",
+      if years.is_empty() { "-" } else { (F64(years.sum()) / F64(years.size)).to_fixed(1) },
+      if years.min() is some(quickest) { "{quickest}" } else { "-" },
+      stale_corrections(standing.lessons),
+    ])
+  }
+
+  unicode.format_table(rows, [:right, :left, :left, :right, :right, :right, :right])
+}
+
+// Of the corrections that arrived, how many the pupil already agreed with.
+fn stale_corrections(lessons: [Lesson]) -> Text {
+  var stale = 0, heard = 0
+  for lesson in lessons {
+    for now in 1..lesson.years.size {
+      :clear(:correction(number)) = lesson.years[now].pupil_heard else continue
+      heard += 1
+      if lesson.years[now - 1].theory is some(held) and not held.includes(number) { stale += 1 }
+    }
+  }
+
+  if heard == 0 { "-" } else { "{stale} of {heard}" }
+}
+
+// Tells how the pupil's theory changed, and what it found.
+pub fn story(best: Triumph) -> Text {
+  lesson = best.lesson
+  pupil = lesson.pupil.name
+  var text = "Quickest lesson: {best.teacher.name} taught {pupil} in {best.year} years.\n"
+  for (year, theory) in lesson.changes_of_mind() {
+    text.add("  Year {"{year}".pad_start(3)}  {theory.wording()}\n")
+  }
+
+  found = in_words(lesson.discoveries.map(discovery => discovery.prime))
+  text + "{pupil} sent back {found}, which Earth had never sent.\n"
+}
