@@ -2,8 +2,9 @@
 import cli
 import io
 import ./radio { Distance, Percent }
+import ./recipe
 import ./report
-import ./tournament
+import ./tournament { Entrant }
 
 const program = "nine"
 
@@ -13,19 +14,23 @@ type Count = u32 where it >= 1
 data Options {
   distance: Distance = 5,  // light-years from Earth to each planet
   static: Percent = 15,    // the share of years in which static drowns the signal
+  teachers: List<Text>,    // add a teacher, as in Sage=plod+warn
+  habits: Bool,            // list the habits that a teacher can combine, and stop
   pupils: Count = 12,      // how many planets are listening
   years: Count = 1000,     // how long Earth keeps trying
   seed: Int = 8,           // chooses the pupils, and when static strikes
 }
 
 Options is cli.Cli {
-  distance as "-d --distance LIGHT_YEARS", static as "-s --static PERCENT"
+  distance as "-d --distance LIGHT_YEARS",
+  static as "-s --static PERCENT",
+  teachers as "-t --teacher NAME=HABIT+HABIT"
 }
 
-fn run(options: Options) -> u8 {
+fn run(options: Options, entrants: [Entrant]) -> u8 {
   planets =
     tournament.discover_planets(options.pupils, options.distance, options.static, options.seed)
-  standings = tournament.compete(tournament.regulars(), planets, options.years)
+  standings = tournament.compete(entrants, planets, options.years)
   io.write_stdout("{heading(options)}\n\n{report.standings_table(standings)}")
 
   best = tournament.quickest(standings) else return io.report(
@@ -45,5 +50,14 @@ fn heading(options: Options) -> Text {
 
 fn main() -> u8 {
   options = cli.read<Options>(program) catch e { return cli.report(e) }
-  run(options) catch e { io.report(3, "nine: {e}") }
+  if options.habits {
+    Console.print(report.habits_table().trim_end())
+    return 0
+  }
+
+  entrants = recipe.field(options.teachers) catch e {
+    return cli.report(cli.invalid(program, "--teacher: {e.message()}"))
+  }
+
+  run(options, entrants) catch e { io.report(3, "nine: {e}") }
 }

@@ -53,3 +53,25 @@ test "when no lesson succeeds, it prints the standings and says so" with scenari
     }
   })
 }
+
+test "an added teacher competes, and a copy of a regular ties with it" with scenarios {
+  with_tool(() => {
+    lines = run_command("-t Sage=warn+plod -t plod --years 200").stdout
+      .lines()
+      .map(line => { line.words().map(word => "{word}").join(" ") })
+    expect lines[3].starts_with("1 Sage plod+warn 12/12")
+    plodder = lines.first_where(line => line.contains(" Plodder ")) else panic("it's a regular")
+    expect lines.has(plodder.replace("Plodder", "plod"))
+  })
+}
+
+test "the habits are listed on request, and after a wrong one" with scenarios {
+  with_tool(() => {
+    expect run_command("--habits").stdout.contains("plod     sends the next three primes\n")
+    outcome = run_command("-t Sage=shout")
+    expect outcome.exit_code == 2 and outcome.stdout == ""
+    expect outcome.stderr.contains(
+      "--teacher: \"shout\" isn't a habit. Choose from repeat, plod, leap"
+    )
+  })
+}

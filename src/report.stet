@@ -1,8 +1,15 @@
 // The standings, as text for a terminal.
 import unicode
 import ./lesson { Lesson }
+import ./teacher { Habit }
 import ./theory { in_words }
 import ./tournament { Standing, Triumph }
+
+pub fn habits_table() -> Text {
+  var rows = List<List<Text>>()
+  for habit in Habit.all { rows.push([habit.name, habit.description]) }
+  unicode.format_table(rows, [])
+}
 
 pub fn standings_table(standings: [Standing]) -> Text {
   var rows: List<List<Text>> = [
