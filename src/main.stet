@@ -1,6 +1,7 @@
 // The command line. This is the only module that reads or writes anything.
 import cli
 import io
+import ./cloth
 import ./radio { Distance, Percent }
 import ./recipe
 import ./report
@@ -11,11 +12,13 @@ const program = "nine"
 type Count = u32 where it >= 1
 
 // Runs a tournament of radio teachers, who try to get the primes across to distant planets.
+// Prints the standings, and saves the quickest lesson as an animated SVG.
 data Options {
   distance: Distance = 5,  // light-years from Earth to each planet
   static: Percent = 15,    // the share of years in which static drowns the signal
   teachers: List<Text>,    // add a teacher, as in Sage=plod+warn
   habits: Bool,            // list the habits that a teacher can combine, and stop
+  out: cli.File?,          // where to save the cloth (cloth.svg by default)
   pupils: Count = 12,      // how many planets are listening
   years: Count = 1000,     // how long Earth keeps trying
   seed: Int = 8,           // chooses the pupils, and when static strikes
@@ -24,6 +27,7 @@ data Options {
 Options is cli.Cli {
   distance as "-d --distance LIGHT_YEARS",
   static as "-s --static PERCENT",
+  out as "-o --out FILE",
   teachers as "-t --teacher NAME=HABIT+HABIT"
 }
 
@@ -39,6 +43,9 @@ fn run(options: Options, entrants: [Entrant]) -> u8 {
   )
 
   io.write_stdout("\n{report.story(best)}")
+  path: Path = if options.out is some(file) { file.path() } else { "cloth.svg" }
+  io.save_or_print(path, add => add(cloth.svg(best)))
+  Log.line("The cloth is in {path}. Open it in a browser.")
   0
 }
 

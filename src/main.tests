@@ -1,5 +1,5 @@
 // These tests run the real main on a simulated machine.
-import server/scenarios { run_command }
+import server/scenarios { read_file, run_command }
 
 fn with_tool(scene: fn()) { scenarios.run(main, autostart: false, scene) }
 
@@ -50,6 +50,7 @@ test "when no lesson succeeds, it prints the standings and says so" with scenari
       expect outcome.exit_code == 1
       expect outcome.stdout.count("0/2") == 6
       expect outcome.stderr.contains("no lesson succeeded")
+      expect read_file("cloth.svg") is none
     }
   })
 }
@@ -73,5 +74,22 @@ test "the habits are listed on request, and after a wrong one" with scenarios {
     expect outcome.stderr.contains(
       "--teacher: \"shout\" isn't a habit. Choose from repeat, plod, leap"
     )
+  })
+}
+
+test "the cloth of the quickest lesson is saved" with scenarios {
+  with_tool(() => {
+    expect run_command("--years 60").exit_code == 0
+    expect read_file("cloth.svg")?.contains("Tutor teaches Palix") == true
+
+    expect run_command("--years 60 -t <b>&=plod+warn -o other.svg").exit_code == 0
+    expect read_file("other.svg")?.contains("&lt;b&gt;&amp; teaches") == true
+  })
+}
+
+test "a cloth that can't be saved is an error" with scenarios {
+  with_tool(() => {
+    outcome = run_command("--years 60 -o nowhere/cloth.svg")
+    expect outcome.exit_code == 3 and outcome.stderr.contains("no such file or folder")
   })
 }

@@ -1,0 +1,28 @@
+import ./samples { sample }
+
+test "a ribbon reaches the far edge just when its signal is heard there" {
+  lesson = sample(each(1, 2), distance: each(1, 7), static: 30).lesson
+  for crossing in crossings(lesson) {
+    year = lesson.years.get(crossing.due) else continue
+    is_outbound = crossing.direction is :outbound
+    heard = if is_outbound { year.pupil_heard } else { year.earth_heard }
+    far_edge = if is_outbound { 240.0 } else { -240.0 }
+    expect crossing.point(0.0) == Point { x: -far_edge, y: F64(middle_of(crossing.sent)) }
+    expect crossing.point(1.0) == Point { x: far_edge, y: F64(middle_of(crossing.due)) }
+    expect (crossing.reach() < 1.0) == (heard is :static)
+    if heard is :clear(signal) { expect crossing.signal == signal }
+  }
+}
+
+test "the ribbons that are marked as discoveries carry them" {
+  lesson = sample(1).lesson
+  marked = crossings(lesson).filter(crossing => crossing.is_discovery)
+  expect marked.filter_map(crossing => crossing.signal?.number())
+    == lesson.discoveries.map(discovery => discovery.prime)
+}
+
+test "only static crackles the indigo" {
+  var stamps = Stamps()
+  expect not draw(sample(1, static: 0).lesson, edit stamps).text().contains("crackle")
+  expect draw(sample(1, static: 30).lesson, edit stamps).text().contains("crackle")
+}
