@@ -3,6 +3,7 @@ import markup
 import ./crossings
 import ./layout { cloth_edge, middle_of, pattern_edge, sky_edge, year_height }
 import ./motifs { Dye, Motif, Stamps, ink, wax }
+import ./pattern
 import ./theory { in_words }
 import ./tournament { Triumph }
 
@@ -17,6 +18,7 @@ pub fn svg(best: Triumph) -> Text {
   var stamps = Stamps()
   length = best.lesson.years.size * year_height
   page_height = margin + head_height + length + hem_height + margin
+  halves = pattern.draw(best.lesson, edit stamps)
   sky = crossings.draw(best.lesson, edit stamps)
   ends: Html =
     "{head(best, edit stamps)}<g transform='translate(0 {length})'>{hem(best, edit stamps)}</g>"
@@ -26,11 +28,13 @@ pub fn svg(best: Triumph) -> Text {
     <defs>
     <clipPath id="sky"><rect x="{-sky_edge}" width="{2 * sky_edge}" height="{length}"/></clipPath>
     {textures()}
+    {pattern.textures()}
     {stamps.definitions()}</defs>
     <rect width="{page_width}" height="{page_height}" fill="{paper}"/>
     <g transform="translate({margin + cloth_edge} {margin + head_height})">
     <g clip-path="url(#sky)">{indigo_ground(sky_edge, 0, length)}
     {sky}</g>
+    {halves}
     {selvedges(best.lesson.years.size)}
     {ends}
     </g>

@@ -66,6 +66,21 @@ pub fn Theory.is_right(self) -> Bool {
   @rule is :primes and @exceptions.is_empty()
 }
 
+// The first number that the theory is wrong about, or none if it's right. The search starts at
+// three, as Earth does, since two is never mentioned.
+pub fn Theory.first_mistake(self) -> Int? {
+  claim (result is none) == @is_right()
+  claim if result is some(number) { @includes(number) != has_no_divisor(number) }
+
+  if @is_right() { return none }
+  if @rule is :primes { return @exceptions.keys().min() }
+
+  // Every other rule takes in no end of numbers that aren't prime, so this finds one.
+  var number = 3
+  while @includes(number) == is_prime(number) { number += 1 }
+  number
+}
+
 // Words the exceptions, as in "except 9 and 15, but with 17". It's empty if there are none.
 pub fn Theory.small_print(self) -> Text {
   exceptions = @exceptions.keys().sorted()

@@ -36,3 +36,7 @@ test "a theory takes exceptions, and words them" {
 
 expect Theory { rule: :primes }.is_right()
 expect not Theory { rule: :primes, exceptions: Set.of([9]) }.is_right()
+
+expect Theory { rule: :odd }.first_mistake() == 9
+expect Theory { rule: :odd, exceptions: Set.of([9]) }.first_mistake() == 15
+expect Theory { rule: :shy_of_seven }.first_mistake() == 121
