@@ -1,5 +1,6 @@
 // Puts the whole picture together: a lesson, as a length of wax print.
 import markup
+import ./captions
 import ./crossings
 import ./layout { cloth_edge, middle_of, pattern_edge, sky_edge, year_height }
 import ./motifs { Dye, Motif, Stamps, ink, wax }
@@ -37,6 +38,7 @@ pub fn svg(best: Triumph) -> Text {
     {halves}
     {selvedges(best.lesson.years.size)}
     {ends}
+    {captions.draw(best.lesson)}
     </g>
     </svg>
 

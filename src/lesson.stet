@@ -138,3 +138,9 @@ pub fn Lesson.changes_of_mind(self) -> List<(Int, Theory)> {
 
   changes
 }
+
+// Says whether a correction arrived in this year that the pupil already agreed with.
+pub fn Lesson.is_stale(self, now: Int) -> Bool {
+  :clear(:correction(number)) = @years[now].pupil_heard else return false
+  @years[now - 1].theory is some(held) and not held.includes(number)
+}

@@ -36,10 +36,9 @@ pub fn standings_table(standings: [Standing]) -> Text {
 fn stale_corrections(lessons: [Lesson]) -> Text {
   var stale = 0, heard = 0
   for lesson in lessons {
-    for now in 1..lesson.years.size {
-      :clear(:correction(number)) = lesson.years[now].pupil_heard else continue
-      heard += 1
-      if lesson.years[now - 1].theory is some(held) and not held.includes(number) { stale += 1 }
+    for now, year in lesson.years {
+      if year.pupil_heard is :clear(:correction(_)) { heard += 1 }
+      if lesson.is_stale(now) { stale += 1 }
     }
   }
 
