@@ -3,8 +3,9 @@ import markup
 import ./captions
 import ./crossings
 import ./layout { cloth_edge, middle_of, pattern_edge, sky_edge, year_height }
-import ./motifs { Dye, Motif, Stamps, ink, wax }
+import ./motifs { Dye, Motif, Stamps, ink, legend, paper, wax }
 import ./pattern
+import ./press
 import ./theory { in_words }
 import ./tournament { Triumph }
 
@@ -12,7 +13,6 @@ const page_width = 1290
 const margin = 24
 const head_height = 150
 const hem_height = 230
-const paper = "#f6f1e6"
 const indigo = "#1b2a6b"
 
 pub fn svg(best: Triumph) -> Text {
@@ -26,7 +26,7 @@ pub fn svg(best: Triumph) -> Text {
   page: Html = """
     <svg xmlns="http://www.w3.org/2000/svg" width="{page_width}" height="{page_height}" viewBox="0 0 {page_width} {page_height}" font-family="Georgia, 'Liberation Serif', serif">
     <title>Nine Is Not Prime: {best.teacher.name} teaches {best.lesson.pupil.name}</title>
-    <defs>
+    {press.style}<defs>
     <clipPath id="sky"><rect x="{-sky_edge}" width="{2 * sky_edge}" height="{length}"/></clipPath>
     {textures()}
     {pattern.textures()}
@@ -39,6 +39,7 @@ pub fn svg(best: Triumph) -> Text {
     {selvedges(best.lesson.years.size)}
     {ends}
     {captions.draw(best.lesson)}
+    {press.roller(best.lesson, length + hem_height + 2 * margin)}
     </g>
     </svg>
 
@@ -63,12 +64,6 @@ fn teeth(top: Int) -> Html {
   """
     <rect transform="translate({-pattern_edge} {top})" width="{2 * pattern_edge}" height="16" fill="url(#teeth)" stroke="{ink}" stroke-width="2"/>
     """
-}
-
-// A line of centered text, which shrinks if it would be much wider than `width`.
-fn legend(text: Str, x: Int, y: Int, size: Int, width: Int) -> Html {
-  fitted = min(F64(size), F64(width) * 1.8 / F64(text.char_count()))
-  "<text x='{x}' y='{y}' font-size='{motifs.short(fitted)}' text-anchor='middle'>{text}</text>"
 }
 
 // The title is printed between a nine and a seven, and each side is labeled.

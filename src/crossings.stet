@@ -6,6 +6,7 @@ import random
 import ./layout { middle_of, sky_edge, year_height }
 import ./lesson { Lesson }
 import ./motifs { Dye, Motif, Stamps, ink, short, wax }
+import ./press
 import ./radio { Direction, Signal }
 
 // A signal's motif is stamped at each of these shares of its journey, at this size. The two
@@ -86,7 +87,8 @@ pub fn draw(lesson: Lesson, edit stamps: Stamps) -> Html {
     for (share, size) in stations {
       at = crossing.point(share)
       if share < crossing.reach() and at.y < end {
-        stamp = stamps.print(motif, crossing.dye(), size)
+        y = at.y.to_int() else panic("it's on the cloth")
+        stamp = press.animate(stamps.print(motif, crossing.dye(), size), motif, y - size / 2)
         beads.push(bead(at, if crossing.is_discovery { with_halo(stamp, size) } else { stamp }))
       }
     }

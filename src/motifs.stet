@@ -25,6 +25,7 @@ pub table Dye | main: Literal | accent: Literal {
 
 pub const ink = "#120d2b"
 pub const wax = "#fbeecb"
+pub const paper = "#f6f1e6"  // the page around the cloth
 
 // Remembers which motifs have been used, so that each is drawn in full just once.
 pub type Stamps { used: Set<Motif> = Set() }
@@ -123,6 +124,12 @@ fn numeral(number: Int, width: Int) -> Html {
   """
     <text y="{size * 7 / 20}" font-size="{size}" font-weight="bold" text-anchor="middle" fill="{ink}" stroke="none">{number}</text>
     """
+}
+
+// A line of centered text, which shrinks if it would be much wider than `width`.
+pub fn legend(text: Str, x: Int, y: Int, size: Int, width: Int) -> Html {
+  fitted = min(F64(size), F64(width) * 1.8 / F64(text.char_count()))
+  "<text x='{x}' y='{y}' font-size='{short(fitted)}' text-anchor='middle'>{text}</text>"
 }
 
 pub data Grid { rows: Int, columns: Int, left_over: Int }

@@ -5,6 +5,7 @@ import ./layout { middle_of, pattern_edge, sky_edge, year_height }
 import ./lesson { Lesson }
 import ./motifs { Dye, Motif, Stamps, ink, wax }
 import ./numbers { is_prime }
+import ./press
 import ./theory { Theory }
 
 // The small squares repeat every two years, in lines of four. Primes alternate with the numbers
@@ -93,7 +94,8 @@ pub fn draw(lesson: Lesson, edit stamps: Stamps) -> List<Html> {
 
 fn print(square: Square, x: Int, look: Look, edit stamps: Stamps) -> Html {
   half = square.size / 2
-  stamp = stamps.print(look.motif, look.dye, square.size * 9 / 10)
+  var stamp = stamps.print(look.motif, look.dye, square.size * 9 / 10)
+  if square.size > small { stamp = press.animate(stamp, look.motif, square.y - half) }
   """
     <g transform="translate({x} {square.y})"><rect x="{-half}" y="{-half}" width="{square.size}" height="{square.size}" fill="{look.ground}" stroke="{ink}"/>{stamp}</g>
 

@@ -1,10 +1,34 @@
 #!/bin/sh
-# Runs the built program, $PROGRAM, in an empty folder.
+# Runs the built program, $PROGRAM, in an empty folder, and reads its cloth with a real XML parser.
 set -eu
 
+check_cloth() {
+  python3 - "$1" <<'PYTHON'
+import re, sys
+import xml.etree.ElementTree as tree
+
+text = open(sys.argv[1], encoding="utf-8").read()
+ids = [element.get("id") for element in tree.fromstring(text).iter() if element.get("id")]
+assert len(ids) == len(set(ids)), "an id is used twice"
+assert set(re.findall(r'(?:href="|url\()#(\w+)', text)) == set(ids), "an id is missing or unused"
+assert not re.search(r"NaN|\binf\b|about:invalid", text), "a value was lost"
+assert "@keyframes roll" in text and 'class="roller"' in text, "it isn't animated"
+PYTHON
+}
+
+# The same options give the same standings and the same cloth.
 "$PROGRAM" > first
-"$PROGRAM" > second
+"$PROGRAM" -o again.svg > second
 cmp first second
+cmp cloth.svg again.svg
 grep -q '^Quickest lesson' first
+check_cloth cloth.svg
+
+"$PROGRAM" -d 1 -s 0 -t '</text>&"=plod+warn' -o near.svg > /dev/null
+check_cloth near.svg
+
+# This is about as far as the usual thousand years allow.
+"$PROGRAM" -d 450 -s 40 -o far.svg > /dev/null
+check_cloth far.svg
 
 "$PROGRAM" --help | grep -q -- --distance

@@ -1,0 +1,12 @@
+<style>
+@media not (prefers-reduced-motion: reduce) {
+  .roller { animation: roll linear }
+  .banner { animation-name: show }
+  .opens { animation: open 2.8s ease-in-out }
+  .settles { animation: settle 2s ease-in }
+}
+@keyframes roll { from { transform: translateY(0) } to { transform: translateY(var(--bottom)) } }
+@keyframes show { from, to { opacity: 1 } }
+@keyframes open { from, 25% { transform: scale(0.25) rotate(-150deg) } }
+@keyframes settle { from, 50% { transform: scale(0.6) } }
+</style>

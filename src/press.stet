@@ -1,0 +1,60 @@
+// The animation. The finished cloth is all there, under a sheet of the page's color, which a roller
+// draws down at a steady pace. A viewer that doesn't animate shows the finished cloth.
+import markup
+import ./layout { cloth_edge, middle_of, year_height }
+import ./lesson { Lesson }
+import ./motifs { Dye, Motif, ink, legend, paper, wax }
+
+const ms_per_year = 1500
+
+// When the roller reaches this height.
+fn ms_at(y: Int) -> Int { y * ms_per_year / year_height }
+
+pub const style: Html = embed "press.html"
+
+// Makes a rosette open, or a block settle, as the roller passes its top edge.
+pub fn animate(stamp: Html, motif: Motif, top: Int) -> Html {
+  class: Literal = match motif {
+    :rosette(_) => "opens"
+    :block(_) => "settles"
+  }
+
+  "<g class='{class}' style='animation-delay:{ms_at(top)}ms'>{stamp}</g>"
+}
+
+// What the roller's banner says from one year until another. It changes in the middle of a year,
+// which is where ribbons arrive.
+data Banner { words: Text, from: Int, until: Int }
+
+fn banners(lesson: Lesson) -> List<Banner> {
+  name = lesson.pupil.name
+  var found = List<Banner>(), words = "{name} has heard nothing yet", from = 0
+  for (year, theory) in lesson.changes_of_mind() {
+    found.push(Banner { words, from, until: year })
+    words = "{name} believes in {theory.wording()}"
+    from = year
+  }
+
+  found.push(Banner { words, from, until: lesson.years.size })
+  found
+}
+
+// The roller starts at the top of year 0, and leaves the page at `bottom`.
+pub fn roller(lesson: Lesson, bottom: Int) -> Html {
+  lines: List<Html> = banners(lesson).map(banner => """
+    <g class="banner" opacity="0" style="animation-delay:{ms_at(middle_of(banner.from))}ms;animation-duration:{(banner.until - banner.from) * ms_per_year}ms">{legend(banner.words, 0, 72, 24, 900)}</g>
+
+    """)
+  edge = cloth_edge
+  """
+    <g class="roller" transform="translate(0 {bottom})" style="--bottom:{bottom}px;animation-duration:{ms_at(bottom)}ms">
+    <rect x="{-2 * edge}" width="{4 * edge}" height="{bottom}" fill="{paper}"/>
+    <rect x="{-edge}" width="{2 * edge}" height="100" fill="{wax}" stroke="#cdbb90"/>
+    <path d="M{-edge} 106h{2 * edge}" stroke="#dccca2" stroke-width="12" stroke-dasharray="1.5 3"/>
+    <g stroke="{ink}" stroke-width="2"><rect x="{-edge - 20}" y="10" width="{2 * edge + 40}" height="12" rx="6" fill="#4a2a17"/>
+    <rect x="{-edge - 6}" width="{2 * edge + 12}" height="32" rx="7" fill="#b4622d"/></g>
+    <path d="M{-edge} 8h{2 * edge}" stroke="#eaa96b" stroke-width="5"/>
+    <path d="M{-edge} 20h{2 * edge}" stroke="#7c3d19" stroke-width="10" stroke-dasharray="3 6"/>
+    <g fill="{Dye.woad.main}" font-style="italic">{lines}</g></g>
+    """
+}
