@@ -1,5 +1,5 @@
 // What a pupil can believe about Earth's numbers: a rule, and a list of exceptions to it.
-import ./numbers { fewest_rows, has_no_divisor, is_prime, is_square }
+import ./numbers { has_no_divisor, is_prime, is_square }
 
 // `complexity` is how far-fetched the rule seems to an average pupil. Every rule has no end of
 // members, so a pupil always has another guess to send.
@@ -26,7 +26,7 @@ pub fn Rule.includes(self, number: Int) -> Bool {
     :no_squares => is_odd and not is_square(number)
     :no_fives => is_odd and (number == 5 or number % 5 != 0)
     :beside_sixes => number == 3 or number % 6 is 1 | 5
-    :no_oblongs => is_prime(number) or is_square(number) and is_prime(number.isqrt())
+    :no_oblongs => is_prime(if is_square(number) { number.isqrt() } else { number })
     :shy_of_five => needs_more_rows_than(5, number)
     :shy_of_seven => needs_more_rows_than(7, number)
     :primes => is_prime(number)
@@ -34,7 +34,11 @@ pub fn Rule.includes(self, number: Int) -> Bool {
 }
 
 fn needs_more_rows_than(limit: Int, number: Int) -> Bool {
-  if fewest_rows(number) is some(rows) { rows > limit } else { true }
+  for rows in 2..=min(limit, number - 1) {
+    if number % rows == 0 { return false }
+  }
+
+  true
 }
 
 // An exception is a number about which the pupil believes the opposite of what the rule says.
