@@ -13,3 +13,21 @@
 4. A pupil believes the simplest rule that fits what it has heard.
 5. No teacher says or implies anything false about a number.
 6. The cloth shows the quickest lesson, and its halves match only where the pupil is right.
+
+## Other rules
+- Static never changes a number. It drowns a year's signal, and the listener knows that it did. Each
+  planet and each direction has its own static.
+- Distances are whole light-years. The first signal leaves in year 0, and a lesson's time is the year
+  in which its third prime reaches Earth.
+- Every teacher opens with 3, 5, 7, and nobody on Earth mentions 2.
+- A teacher's habits take turns in a fixed order (warn, repeat, plod, leap), whatever order they're
+  given in. A correction interrupts for a year. `correct` makes `triage` redundant.
+- When a pupil hears two primes in rising order, with no static or silence between them, it concludes
+  that the numbers in between aren't Earth's.
+- A pupil first answers in its third year of listening, and then every year. Its answers only go up.
+- A pupil knows ten rules. If two theories are equally simple, it takes the one that an average pupil
+  finds simpler.
+- "Mean years" covers only the lessons that succeeded. Teachers who tie share a rank.
+- If lessons tie for quickest, the cloth goes to the higher teacher, and then to the earlier planet.
+- An added teacher with no name is called by its habits. Two teachers can't share a name.
+- The cloth replaces any file of that name. If no lesson succeeds, an older cloth is left alone.
