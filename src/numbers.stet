@@ -15,8 +15,6 @@ pub fn fewest_rows(number: Int) -> Int? {
 
   var rows = 2
   while rows <= number / rows {
-    invariant rows >= 2 and every smaller in 2..rows { number % smaller != 0 }
-
     if number % rows == 0 { return rows }
     rows += 1
   }
@@ -47,12 +45,7 @@ pub fn prime_after(number: Int) -> Int {
   claim every between in number + 1..result { not has_no_divisor(between) }
 
   var candidate = number + 1
-  while not is_prime(candidate) {
-    invariant candidate > number
-    invariant every between in number + 1..candidate { not has_no_divisor(between) }
-
-    candidate += 1
-  }
+  while not is_prime(candidate) { candidate += 1 }
 
   candidate
 }
