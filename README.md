@@ -45,14 +45,15 @@ If your system asks for reduced motion, you get the finished cloth at once.
 Proved:
 - Each side hears nothing until light has had time to cross, and then just what the other sent that
   long ago, or static. That they act on nothing else is only tested.
-- Every teacher has one lesson for each planet, under that planet's static, which depends only on the
-  year and the direction. That each lesson starts with the same pupil, fresh, is only tested.
+- Each teacher in the standings has one lesson for each planet, under that planet's static, which
+  depends only on the year and the direction. That each teacher meets the same pupil there, fresh,
+  is only tested.
 - A lesson succeeds only with three different primes, each sent by a pupil whose theory was right,
   heard on Earth, and never sent by Earth up to then. That such primes do get counted is only tested.
 - The theory that a pupil picks fits every fact that it holds, and no other rule, with the exceptions
   that it would need, is simpler to that pupil. Turning signals into facts is only tested.
 - Whatever a teacher sends as a prime is one, and whatever it corrects isn't. That it never misleads
   by leaving a prime out is only tested.
-- No lesson succeeded sooner than the one that's chosen for the cloth.
+- No lesson's third prime reached Earth sooner than that of the lesson chosen for the cloth.
 
 The habits, the order of the standings, the drawing, the captions and the command line are only tested.

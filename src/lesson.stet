@@ -124,6 +124,7 @@ pub fn Lesson.has_succeeded(self) -> Bool {
 // The year in which Earth knew that it had succeeded. The first signal goes out in year 0.
 pub fn Lesson.success_year(self) -> Int? {
   claim (result is not none) == @has_succeeded()
+  claim if result is some(year) { year == @discoveries[2].year }
 
   @discoveries.get(discoveries_needed - 1)?.year
 }
