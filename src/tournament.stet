@@ -87,6 +87,18 @@ pub fn quickest(standings: [Standing]) -> Triumph? {
     }
   }
 
+  // It's a lesson that the teacher named really gave, and none before it was as quick.
+  claim if result is some(best) {
+    any place, standing in standings {
+      any planet, lesson in standing.lessons {
+        identical(best.teacher, standing.entrant)
+          and identical(best.lesson, lesson)
+          and are_slower(standing.lessons[..planet], best.year)
+          and every higher in standings[..place] { are_slower(higher.lessons, best.year) }
+      }
+    }
+  }
+
   var best: Triumph? = none
   for standing in standings {
     for lesson in standing.lessons {
@@ -97,4 +109,10 @@ pub fn quickest(standings: [Standing]) -> Triumph? {
   }
 
   best
+}
+
+spec fn are_slower(lessons: [Lesson], year: Int) -> Bool {
+  every lesson in lessons {
+    if lesson.success_year() is some(other) { other > year }
+  }
 }

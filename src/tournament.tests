@@ -43,3 +43,19 @@ test "the quickest lesson is credited to its own teacher" {
 
 expect quickest(usual(regulars(), static: 100)) is none
 expect discover_planets(9, 5, 10, 1)[..3] == discover_planets(3, 5, 10, 1)
+
+test "a tie for quickest goes to the higher teacher, and then to the earlier planet" {
+  planet = discover_planets(1, 5, 20, 1)[0]
+  planets = ["First", "Second"].map(name => Planet {
+    ..planet,
+    character: Character { ..planet.character, name },
+  })
+
+  twins = ["Zed", "Abe"].map(name => Entrant { name, habits: Set.of([:plod]) })
+  standings = compete(twins, planets, 150)
+  years = standings.flat_map(standing => standing.success_years())
+  expect years.size == 4 and years.min() == years.max()
+
+  best = quickest(standings) else panic("they all succeeded")
+  expect best.teacher.name == "Zed" and best.lesson.pupil.name == "First"
+}
