@@ -48,14 +48,21 @@ pub fn Standing.success_years(self) -> List<Int> {
 
 // Lower is better: the fewest failures, and then the fewest years.
 pub fn Standing.score(self) -> (Int, Int) {
+  claim result.0 == @lessons.count(lesson => not lesson.has_succeeded())
+  claim result.1 == @lessons.sum(lesson => lesson.success_year() else 0)
+
   years = @success_years()
   (@lessons.size - years.size, years.sum())
 }
 
 // Returns the standings, best first. Teachers who tie stay in the order that they entered.
 pub fn compete(entrants: [Entrant], planets: [Planet], max_years: Int) -> List<Standing> {
-  claim result.size == entrants.size
+  claim is_permutation(result.map(standing => standing.entrant), entrants)
   claim every standing in result { has_faced(standing, planets) }
+  claim every standing in result { has_taught_alone(standing, planets, max_years) }
+  claim every lower in 0..result.size {
+    every higher in 0..lower { result[higher].score() <= result[lower].score() }
+  }
 
   standings = entrants.map(entrant => tour(entrant, planets, max_years))
   standings.sorted_by(standing => standing.score())
@@ -68,8 +75,20 @@ spec fn has_faced(standing: Standing, planets: [Planet]) -> Bool {
   }
 }
 
+// Each lesson comes from the teacher's own habits and that planet alone. `teach` starts with a new
+// pupil, so nothing carries over from another teacher or another planet.
+spec fn has_taught_alone(standing: Standing, planets: [Planet], max_years: Int) -> Bool {
+  standing.lessons.size == planets.size and every index, planet in planets {
+    identical(
+      standing.lessons[index],
+      teach(standing.entrant.habits, planet.character, planet.sky, max_years),
+    )
+  }
+}
+
 fn tour(entrant: Entrant, planets: [Planet], max_years: Int) -> Standing {
-  claim has_faced(result, planets)
+  claim identical(result.entrant, entrant)
+  claim has_faced(result, planets) and has_taught_alone(result, planets, max_years)
 
   lessons = planets.map(planet => teach(entrant.habits, planet.character, planet.sky, max_years))
   Standing { entrant, lessons }
