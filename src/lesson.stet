@@ -2,6 +2,7 @@
 import ./numbers { has_no_divisor, is_prime }
 import ./pupil { Character, Pupil }
 import ./radio { Direction, Reception, Signal, Sky }
+import ./replay { pupil_after, teacher_after }
 import ./teacher { Habit, Teacher }
 import ./theory { Theory }
 
@@ -62,14 +63,43 @@ spec fn mentions(sent: Signal?, number: Int) -> Bool {
   sent is some(:example(said) | :correction(said)) and said == number
 }
 
+// In the last of these years, Earth did just what a new teacher would, from what Earth had heard.
+spec fn teacher_acted_alone(habits: Set<Habit>, years: [Year]) -> Bool {
+  years.last() is some(year)
+    and teacher_after(habits, years.map(each => each.earth_heard)) is some(turn)
+    and turn.sent == year.earth_sent
+}
+
+// The same goes for what the pupil sent and believed.
+spec fn pupil_acted_alone(character: Character, years: [Year]) -> Bool {
+  years.last() is some(year)
+    and pupil_after(character, years.map(each => each.pupil_heard)) is some(turn)
+    and turn.sent == year.pupil_sent
+    and identical(turn.pupil.theory, year.theory)
+}
+
 // Runs a lesson until it succeeds, or `max_years` have passed.
 pub fn teach(habits: Set<Habit>, character: Character, sky: Sky, max_years: Int) -> Lesson {
   claim identical(result.pupil, character) and result.sky == sky
   claim result.has_succeeded() or result.years.size >= max_years
+  claim every now in 0..result.years.size { teacher_acted_alone(habits, result.years[..now + 1]) }
+  claim every now in 0..result.years.size { pupil_acted_alone(character, result.years[..now + 1]) }
 
   var lesson = Lesson { pupil: character, sky }
   var teacher = Teacher(habits), pupil = Pupil(character)
   while lesson.years.size < max_years and not lesson.has_succeeded() {
+    invariant teacher_after(habits, lesson.years.map(each => each.earth_heard)) is some(turn)
+      and identical(turn.teacher, teacher)
+    invariant pupil_after(character, lesson.years.map(each => each.pupil_heard)) is some(turn)
+      and identical(turn.pupil, pupil)
+    invariant every now in 0..lesson.years.size {
+      teacher_acted_alone(habits, lesson.years[..now + 1])
+    }
+
+    invariant every now in 0..lesson.years.size {
+      pupil_acted_alone(character, lesson.years[..now + 1])
+    }
+
     earth_heard = lesson.arriving(:homeward)
     pupil_heard = lesson.arriving(:outbound)
     earth_sent = teacher.respond(earth_heard)
@@ -86,6 +116,48 @@ pub fn teach(habits: Set<Habit>, character: Character, sky: Sky, max_years: Int)
   }
 
   lesson
+}
+
+// Two teachers meet the very same pupil. It can't tell them apart, in what it says or believes,
+// until light has had time to bring it a signal in which they differ.
+pub proof fn pupil_cannot_foresee(
+  habits: Set<Habit>,
+  other_habits: Set<Habit>,
+  character: Character,
+  sky: Sky,
+  max_years: Int,
+  now: Size,
+) {
+  spec a = teach(habits, character, sky, max_years).years
+  spec b = teach(other_habits, character, sky, max_years).years
+
+  require now < a.size, now < b.size
+  require every then in 0..=now - sky.distance { a[then].earth_sent == b[then].earth_sent }
+
+  claim a[now].pupil_sent == b[now].pupil_sent and identical(a[now].theory, b[now].theory)
+
+  prove a[..now + 1].map(each => each.pupil_heard) == b[..now + 1].map(each => each.pupil_heard)
+}
+
+// Likewise, a teacher can't tell two pupils apart until an answer in which they differ has had time
+// to arrive.
+pub proof fn teacher_cannot_foresee(
+  habits: Set<Habit>,
+  character: Character,
+  other_character: Character,
+  sky: Sky,
+  max_years: Int,
+  now: Size,
+) {
+  spec a = teach(habits, character, sky, max_years).years
+  spec b = teach(habits, other_character, sky, max_years).years
+
+  require now < a.size, now < b.size
+  require every then in 0..=now - sky.distance { a[then].pupil_sent == b[then].pupil_sent }
+
+  claim a[now].earth_sent == b[now].earth_sent
+
+  prove a[..now + 1].map(each => each.earth_heard) == b[..now + 1].map(each => each.earth_heard)
 }
 
 // What arrives in the year after those that have been recorded.
