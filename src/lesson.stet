@@ -59,6 +59,16 @@ spec fn is_earned(sky: Sky, years: [Year], discovery: Discovery) -> Bool {
     and every year in 0..=discovery.year { not mentions(years[year].earth_sent, discovery.prime) }
 }
 
+// If a prime was earned in this year, it was counted then, unless it already had been.
+spec fn is_credited(sky: Sky, years: [Year], discoveries: [Discovery], year: Int) -> Bool {
+  :clear(:example(prime)) = years[year].earth_heard else return true
+  if is_earned(sky, years, Discovery { prime, year }) {
+    any counted in discoveries { counted.prime == prime and counted.year <= year }
+  } else {
+    true
+  }
+}
+
 spec fn mentions(sent: Signal?, number: Int) -> Bool {
   sent is some(:example(said) | :correction(said)) and said == number
 }
@@ -82,6 +92,12 @@ spec fn pupil_acted_alone(character: Character, years: [Year]) -> Bool {
 pub fn teach(habits: Set<Habit>, character: Character, sky: Sky, max_years: Int) -> Lesson {
   claim identical(result.pupil, character) and result.sky == sky
   claim result.has_succeeded() or result.years.size >= max_years
+  claim result.years.size <= max(max_years, 0) and result.discoveries.size <= 3
+  claim if result.success_year() is some(year) { year == result.years.size - 1 }
+  claim every year in 0..result.years.size {
+    is_credited(sky, result.years, result.discoveries, year)
+  }
+
   claim every now in 0..result.years.size { teacher_acted_alone(habits, result.years[..now + 1]) }
   claim every now in 0..result.years.size { pupil_acted_alone(character, result.years[..now + 1]) }
 
@@ -98,6 +114,10 @@ pub fn teach(habits: Set<Habit>, character: Character, sky: Sky, max_years: Int)
 
     invariant every now in 0..lesson.years.size {
       pupil_acted_alone(character, lesson.years[..now + 1])
+    }
+
+    invariant every year in 0..lesson.years.size {
+      is_credited(sky, lesson.years, lesson.discoveries, year)
     }
 
     earth_heard = lesson.arriving(:homeward)
