@@ -24,10 +24,15 @@ pub type Teacher {
   recited: List<Int>,      // each prime that has been put in a verse, in order
   warned_root: Int = 2,    // the root of the latest square
   subtlest_rows: Int = 2,  // the greatest `fewest_rows` among the mistakes it has corrected
+  // the latest example since its last rest
+  pub readonly run_end: ProofOnly<Int?> = proof_only(none),
 }
   claim every planned in @verse { is_true(planned) }
   claim every prime in @recited { has_no_divisor(prime) }
   claim @warned_root >= 2
+  claim is_gapless(@run_end, @verse)
+  claim if run_end_after(@run_end, @verse) is some(prime) { @recited.last() == prime }
+  claim ends_in_a_row(@recited)
 
 pub spec fn is_true(sent: Signal?) -> Bool {
   match sent {
@@ -37,13 +42,67 @@ pub spec fn is_true(sent: Signal?) -> Bool {
   }
 }
 
+// A run of examples is broken by a year's rest, but not by a correction.
+pub spec fn next_run_end(run_end: Int?, sent: Signal?) -> Int? {
+  match sent {
+    none => none
+    some(:example(number)) => number
+    some(:correction(_)) => run_end
+  }
+}
+
+// A pupil concludes that the numbers between two examples in a run aren't prime.
+pub spec fn skips_no_prime(run_end: Int?, sent: Signal?) -> Bool {
+  if run_end is some(previous) and sent is some(:example(number)) {
+    every between in previous + 1..number { not has_no_divisor(between) }
+  } else {
+    true
+  }
+}
+
+spec fn run_end_after(run_end: Int?, verse: [Signal?]) -> Int? {
+  if verse.size == 0 { return run_end }
+  next_run_end(run_end_after(run_end, verse[..verse.size - 1]), verse[verse.size - 1])
+}
+
+spec fn is_gapless(run_end: Int?, verse: [Signal?]) -> Bool {
+  if verse.size == 0 { return true }
+  start = verse[..verse.size - 1]
+  is_gapless(run_end, start)
+    and skips_no_prime(run_end_after(run_end, start), verse[verse.size - 1])
+}
+
+// `repeat` says the last three primes again, so those must be neighbors.
+spec fn ends_in_a_row(recited: [Int]) -> Bool {
+  last = recited.size - 1
+  last >= 2
+    and are_neighbors(recited[last - 2], recited[last - 1])
+    and are_neighbors(recited[last - 1], recited[last])
+}
+
+spec fn are_neighbors(lower: Int, upper: Int) -> Bool {
+  lower < upper and every between in lower + 1..upper { not has_no_divisor(between) }
+}
+
+proof fn send_first(run_end: Int?, verse: [Signal?]) {
+  require is_gapless(run_end, verse)
+  claim if verse.first() is some(first) {
+    skips_no_prime(run_end, first)
+      and is_gapless(next_run_end(run_end, first), verse[1..])
+      and run_end_after(next_run_end(run_end, first), verse[1..]) == run_end_after(run_end, verse)
+  }
+}
+
 pub fn Teacher.new(take habits: Set<Habit>) -> Teacher {
+  claim result.run_end is none
+
   Teacher { habits, verse: opening.map(prime => some(Signal.example(prime))), recited: opening }
 }
 
 // Lives through one year: takes in what arrives, and returns what it sends.
 pub fn Teacher.respond(edit self, reception: Reception) -> Signal? {
-  claim is_true(result)
+  claim is_true(result) and skips_no_prime(old @run_end, result)
+  claim @run_end == next_run_end(old @run_end, result)
 
   if reception is :clear(:example(guess))
       and fewest_rows(guess) is some(rows)
@@ -53,7 +112,10 @@ pub fn Teacher.respond(edit self, reception: Reception) -> Signal? {
   }
 
   if @verse.is_empty() { @compose_verse() }
-  if @verse.is_empty() { none } else { @verse.remove(0) }
+  proof send_first(@run_end, @verse)
+  sent = if @verse.is_empty() { none } else { @verse.remove(0) }
+  @run_end = proof_only(next_run_end(@run_end, sent))
+  sent
 }
 
 // `rows` measures how subtle the mistake is: 3 for 9 or 15, and 7 for 49 or 77.
@@ -64,11 +126,22 @@ fn Teacher.would_correct(self, rows: Int) -> Bool {
 fn Teacher.compose_verse(edit self) {
   if @habits.has(:warn) {
     @warned_root = prime_after(@warned_root)
+    prove (@warned_root * @warned_root) % @warned_root == 0
+    prove not has_no_divisor(@warned_root * @warned_root)
     @verse.push(:correction(@warned_root * @warned_root))
   }
 
   if @habits.has(:repeat) {
-    for prime in @recited.last_items(phrase_length) { @verse.push(:example(prime)) }
+    for done, prime in @recited.last_items(phrase_length) {
+      invariant every planned in @verse { is_true(planned) }
+      invariant is_gapless(@run_end, @verse)
+      invariant if run_end_after(@run_end, @verse) is some(latest) {
+        latest == @recited[@recited.size - if done == 0 { 1 } else { 4 - done }]
+      }
+
+      @verse.push(:example(prime))
+    }
+
     @recite(1)
   }
 
@@ -82,9 +155,20 @@ fn Teacher.compose_verse(edit self) {
 }
 
 fn Teacher.recite(edit self, count: Int, skipping: Int = 0) {
+  proved require skipping == 0 or count >= 3 and run_end_after(@run_end, @verse) is none
+
   var prime = @recited.last() else panic("the opening has been recited")
   for _ in 0..skipping { prime = prime_after(prime) }
-  for _ in 0..count {
+  for done in 0..count {
+    invariant is_gapless(@run_end, @verse)
+    invariant if run_end_after(@run_end, @verse) is some(latest) { latest == prime }
+    invariant if skipping == 0 or done > 0 { @recited.last() == prime }
+    invariant if skipping == 0 { ends_in_a_row(@recited) }
+    invariant @recited.size >= 3 + done
+    invariant every at in @recited.size - done + 1..@recited.size {
+      are_neighbors(@recited[at - 1], @recited[at])
+    }
+
     prime = prime_after(prime)
     @recited.push(prime)
     @verse.push(:example(prime))
