@@ -32,18 +32,61 @@ pub fn Character.drawn(edit rng: random.Rng) -> Character {
 }
 
 pub type Pupil {
-  mind: Mind,
+  pub readonly mind: Mind,
   pub readonly theory: Theory? = none,  // none until it has heard something
   years_listening: Int = 0,
-  run_end: Int? = none,  // the latest example, unless static or silence has come since
-  highest: Int = 0,      // the highest example or guess so far
-  boldness: Int = 0,     // how many numbers it will skip before its next guess
+  pub readonly run_end: Int? = none,  // the latest example, unless static or silence has come since
+  highest: Int = 0,                   // the highest example or guess so far
+  boldness: Int = 0,                  // how many numbers it will skip before its next guess
 }
 
-pub fn Pupil.new(character: Character) -> Pupil { Pupil { mind: Mind(character.taste) } }
+pub fn Pupil.new(character: Character) -> Pupil {
+  claim result.mind.facts.is_empty() and result.theory is none and result.run_end is none
+  claim identical(result.mind.taste, character.taste)
+
+  Pupil { mind: Mind(character.taste) }
+}
+
+// Whether this reception says that the number is one of Earth's, or none if it doesn't say.
+pub spec fn verdict(run_end: Int?, reception: Reception, number: Int) -> Bool? {
+  if reception is :clear(:example(said)) and number == said { return true }
+  if reception is :clear(:correction(said)) and number == said { return false }
+  if reception is :clear(:example(said))
+      and run_end is some(previous)
+      and previous < number < said {
+    return false
+  }
+
+  none
+}
+
+// The pupil has learned all that the reception says and nothing else, and has forgotten nothing.
+spec fn has_taken_in(before: Pupil, reception: Reception, after: Pupil) -> Bool {
+  identical(after.mind.taste, before.mind.taste)
+    and after.run_end == match reception {
+      :silence | :static => none
+      :clear(:correction(_)) => before.run_end
+      :clear(:example(number)) => some(number)
+    }
+    and every number: Int {
+      after.mind.facts.get(number)
+        == (verdict(before.run_end, reception, number) else before.mind.facts.get(number))
+    }
+}
 
 // Lives through one year: takes in what arrives, and returns what it sends back.
 pub fn Pupil.respond(edit self, reception: Reception) -> Signal? {
+  claim has_taken_in(old self, reception, self)
+  claim if @mind.facts.is_empty() {
+    result is none and identical(@theory, old @theory)
+  } else {
+    @theory is some(theory) and identical(theory, @mind.belief())
+  }
+
+  claim if result is some(answer) {
+    answer is :example(number) and @theory is some(theory) and theory.includes(number)
+  }
+
   @listen(reception)
   if @mind.facts.is_empty() { return none }
 
@@ -56,6 +99,8 @@ pub fn Pupil.respond(edit self, reception: Reception) -> Signal? {
 }
 
 fn Pupil.listen(edit self, reception: Reception) {
+  claim has_taken_in(old self, reception, self)
+
   match reception {
     // Anything could have been missed, so the next example says nothing about those before it.
     :silence | :static => @run_end = none
@@ -63,7 +108,15 @@ fn Pupil.listen(edit self, reception: Reception) {
     :clear(:example(number)) => {
       // In an unbroken run, the numbers that Earth passes over aren't among its numbers.
       if @run_end is some(previous) {
-        for skipped in previous + 1..number { @mind.learn(skipped, false) }
+        for skipped in previous + 1..number {
+          invariant identical(@mind.taste, old @mind.taste)
+          invariant every other: Int {
+            @mind.facts.get(other)
+              == if previous < other < skipped { some(false) } else { (old @mind.facts).get(other) }
+          }
+
+          @mind.learn(skipped, false)
+        }
       }
 
       @mind.learn(number, true)
