@@ -74,14 +74,14 @@ spec fn mentions(sent: Signal?, number: Int) -> Bool {
 }
 
 // In the last of these years, Earth did just what a new teacher would, from what Earth had heard.
-spec fn teacher_acted_alone(habits: Set<Habit>, years: [Year]) -> Bool {
+pub spec fn teacher_acted_alone(habits: Set<Habit>, years: [Year]) -> Bool {
   years.last() is some(year)
     and teacher_after(habits, years.map(each => each.earth_heard)) is some(turn)
     and turn.sent == year.earth_sent
 }
 
 // The same goes for what the pupil sent and believed.
-spec fn pupil_acted_alone(character: Character, years: [Year]) -> Bool {
+pub spec fn pupil_acted_alone(character: Character, years: [Year]) -> Bool {
   years.last() is some(year)
     and pupil_after(character, years.map(each => each.pupil_heard)) is some(turn)
     and turn.sent == year.pupil_sent

@@ -47,6 +47,7 @@ pub fn Mind.learn(edit self, number: Int, belongs: Bool) {
 // A tie goes to the rule that's listed first.
 pub fn Mind.belief(self) -> Theory {
   claim every number, belongs in @facts { result.includes(number) == belongs }
+  claim every number in result.exceptions { @facts.has(number) }
   claim @theories.has(result)
   claim every rival in @theories { @taste.cost(result) <= @taste.cost(rival) }
 

@@ -78,7 +78,7 @@ spec fn has_taken_in(before: Pupil, reception: Reception, after: Pupil) -> Bool 
 pub fn Pupil.respond(edit self, reception: Reception) -> Signal? {
   claim has_taken_in(old self, reception, self)
   claim if @mind.facts.is_empty() {
-    result is none and identical(@theory, old @theory)
+    (old @mind.facts).is_empty() and result is none and identical(@theory, old @theory)
   } else {
     @theory is some(theory) and identical(theory, @mind.belief())
   }
