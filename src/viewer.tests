@@ -1,0 +1,117 @@
+// Reads a cloth back from its SVG, as somebody who looks at it would. It imports none of the
+// drawing code, and takes its scale of years from the labels on the selvedge.
+import html
+
+// Where the parts of the cloth end, in pixels from its center line.
+pub const sky_edge = 240.0
+pub const border_edge = 456.0
+
+pub data Element {
+  tag: html.Tag,
+  parent: Int?,
+  end: Int,     // the index after its last descendant
+  x: F64,       // where its origin is, from the center line
+  y: F64,       // and from the top of the page
+  words: Text,  // its own text
+}
+
+pub fn Element.get(self, name: Str) -> Text { @tag.get(name) else "" }
+
+pub fn float(text: Str) -> F64 { text.to_float() else panic("{text} isn't a number") }
+
+pub fn between(text: Str, start: Str, end: Str) -> Str? {
+  (try text.cut_text(start).1).cut_text(end).0
+}
+
+fn elements(svg: Str) -> List<Element> {
+  var found = List<Element>(), open = List<Int>()
+  for token in html.tokens(svg) {
+    match token {
+      :start(tag) => {
+        parent = open.last()
+        (x, y) = if parent is some(at) { (found[at].x, found[at].y) } else { (0.0, 0.0) }
+        shift = (between(tag.get("transform") else "", "translate(", ")") else "0 0").words()
+          .map(word => float(word))
+        if not tag.is_self_closing { open.push(found.size) }
+        found.push(Element {
+          tag,
+          parent,
+          end: found.size + 1,
+          x: x + shift[0],
+          y: y + shift[1],
+          words: "",
+        })
+      }
+      :end(_) => found[open.pop() else panic("nothing is open")].end = found.size
+      :text(words) => if open.last() is some(at) { found[at].words.add(words) }
+      :comment(_) => {}
+    }
+  }
+
+  center = (found.first_where(each => each.tag.get("clip-path") is not none) else panic("no sky")).x
+  for edit element in found { element.x -= center }
+  found
+}
+
+pub type Cloth {
+  pub readonly elements: List<Element>,
+  top: F64,
+  pub readonly year_height: F64,
+  pub readonly years: Int,
+}
+
+pub fn Cloth.new(svg: Str) -> Cloth {
+  all = elements(svg)
+  labels = all.filter(each => each.words.starts_with("YEAR ") and each.x < 0.0)
+  year_height = labels[1].y - labels[0].y
+  for year, label in labels {
+    expect label.words == "YEAR {year}" and label.y == labels[0].y + F64(year) * year_height
+  }
+
+  Cloth { top: labels[0].y - year_height / 2.0, year_height, years: labels.size, elements: all }
+}
+
+// The time at this height on the page. A whole number is the middle of that year.
+pub fn Cloth.time_at(self, y: F64) -> F64 { (y - @top) / @year_height - 0.5 }
+
+pub fn Cloth.year_at(self, y: F64) -> Int {
+  (@time_at(y) + 0.5).floor().to_int() else panic("it's off the page")
+}
+
+pub fn Cloth.inside(self, index: Int) -> [Element] { @elements[index + 1..@elements[index].end] }
+
+// A motif, by its shape and the number that's written on it.
+pub data Figure { number: Int, is_rosette: Bool }
+
+fn figure(parts: [Element]) -> Figure {
+  numeral = parts.first_where(part => part.tag.name == "text") else panic("it has no number")
+  Figure {
+    number: numeral.words.to_int() else panic("it has no number"),
+    is_rosette: parts.any(part => part.get("d").contains("Q")),
+  }
+}
+
+// `ground` is the square that it's printed on, if there is one.
+pub data Stamp { figure: Figure, x: F64, y: F64, scale: F64, color: Text, ground: Text? }
+
+pub fn Cloth.stamps(self) -> List<Stamp> {
+  var figures = Map<Text, Figure>(), found = List<Stamp>()
+  for index, element in @elements {
+    if element.tag.name == "g" and element.tag.get("id") is some(id) {
+      figures["#{id}"] = figure(@inside(index))
+    }
+
+    if element.tag.name != "use" { continue }
+    under = @elements[index - if @elements[index - 1].tag.get("class") is none { 1 } else { 2 }]
+    found.push(Stamp {
+      figure: figures.get(element.get("href")) else panic("it isn't defined"),
+      x: element.x,
+      y: element.y,
+      scale: float(between(element.get("transform"), "scale(", ")") else "1"),
+      color: element.get("fill"),
+      ground: if under.tag.name == "rect" { under.get("fill") } else { none },
+    })
+  }
+
+  found
+}
