@@ -1,7 +1,9 @@
 // These tests read the finished SVG back, and set it beside the lesson that it's meant to show.
+import ./lesson { Lesson }
 import ./numbers { is_prime }
+import ./radio { Direction, Reception, Signal }
 import ./samples { sample }
-import ./viewer { Cloth, Figure, Stamp, border_edge }
+import ./viewer { Cloth, Figure, Spot, Stamp, border_edge, is_near }
 
 // The quickest lessons of several tournaments, near and far, in clear skies and in storms.
 fn each_triumph() -> Triumph {
@@ -46,5 +48,100 @@ test "the borders show the truth, and what the pupil believed in each year" {
         expect their == Stamp { ..our, figure, color: their.color, ground: purple }
       }
     }
+  }
+}
+
+// What the lesson says of one year's journey in one direction.
+data Journey { direction: Direction, sent: Int, signal: Signal?, is_lost: Bool }
+
+fn journeys(lesson: Lesson) -> List<Journey> {
+  var found = List<Journey>()
+  for sent, year in lesson.years {
+    arrival = lesson.years.get(sent + lesson.sky.distance)
+    for (direction, signal, heard) in [
+      (Direction.outbound, year.earth_sent, arrival?.pupil_heard),
+      (Direction.homeward, year.pupil_sent, arrival?.earth_heard),
+    ] {
+      is_lost = if heard is some(what) {
+        what is :static
+      } else {
+        lesson.sky.drowns(direction, sent)
+      }
+
+      found.push(Journey { direction, sent, signal, is_lost })
+    }
+  }
+
+  found
+}
+
+// How much of this journey lies behind a spot, or none if the spot isn't on its way.
+fn Journey.progress(self, spot: Spot, distance: Int) -> F64? {
+  share = if @direction is :outbound { spot.share } else { 1.0 - spot.share }
+  if is_near(spot.time, F64(@sent) + share * F64(distance)) { share } else { none }
+}
+
+// The colors that README.md promises.
+fn Journey.colors(self, lesson: Lesson) -> List<Text> {
+  due = @sent + lesson.sky.distance
+  if @signal is some(:correction(_)) { return ["#c8252c"] }
+  if @direction is :outbound { return ["#f6b21b", "#ec6a1a"] }
+  if lesson.discoveries.any(each => each.year == due) {
+    ["#fbeecb"]
+  } else {
+    ["#16a596", "#a5c93a"]
+  }
+}
+
+test "each signal has a ribbon, stamped with its number as far as it got" {
+  best = each_triumph()
+  lesson = best.lesson
+  distance = lesson.sky.distance
+  cloth = Cloth(svg(best))
+  indigo = cloth.indigo()
+  beads = cloth.stamps().filter(stamp => {
+    stamp.x.abs() < viewer.sky_edge and 0 <= cloth.year_at(stamp.y) < cloth.years
+  })
+
+  var ribbons_seen = 0, beads_seen = 0
+  for journey in journeys(lesson) {
+    signal = journey.signal else continue
+    [ribbon] = indigo.ribbons.filter(each => journey.progress(each.from, distance) == 0.0)[..]
+      else panic("year {journey.sent} should have one {journey.direction} ribbon")
+    reach = journey.progress(ribbon.to, distance) else panic("it isn't at the speed of light")
+    expect if journey.is_lost {
+      0.0 < reach < 1.0 and indigo.cracks.has(ribbon.to)
+    } else {
+      reach == 1.0
+    }
+
+    expect journey.colors(lesson).has(ribbon.color)
+
+    own = beads.filter(
+      bead => bead.color == ribbon.color and ribbon.passes(cloth.spot(bead.x, bead.y))
+    )
+    number = signal.number()
+    expect own.all(bead => bead.figure == Figure { number, is_rosette: is_prime(number) })
+    if journey.sent + distance < cloth.years {
+      expect if journey.is_lost { 1 <= own.size <= 2 } else { own.size == 3 }
+    }
+
+    ribbons_seen += 1
+    beads_seen += own.size
+  }
+
+  // So there's no ribbon without a signal, and no stamp past the end of a ribbon.
+  expect ribbons_seen == indigo.ribbons.size and beads_seen == beads.size
+}
+
+test "the indigo cracks once for each year of static, whether or not a signal was sent" {
+  best = each_triumph()
+  cracks = Cloth(svg(best)).indigo().cracks
+  lost = journeys(best.lesson).filter(journey => journey.is_lost)
+  expect cracks.size == lost.size
+  for journey in lost {
+    expect cracks.any(crack => {
+      journey.progress(crack, best.lesson.sky.distance) is some(share) and 0.0 < share < 1.0
+    })
   }
 }

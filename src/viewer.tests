@@ -6,6 +6,8 @@ import html
 pub const sky_edge = 240.0
 pub const border_edge = 456.0
 
+const outline = "#120d2b"
+
 pub data Element {
   tag: html.Tag,
   parent: Int?,
@@ -114,4 +116,47 @@ pub fn Cloth.stamps(self) -> List<Stamp> {
   }
 
   found
+}
+
+// A place in the sky. `share` is 0 at Earth's edge and 1 at the pupil's.
+pub data Spot { share: F64, time: F64 }
+
+pub fn Cloth.spot(self, x: F64, y: F64) -> Spot {
+  Spot { share: (x + sky_edge) / (2.0 * sky_edge), time: @time_at(y) }
+}
+
+// The points of a path that's made of straight lines.
+fn Cloth.points(self, path: Element) -> List<Spot> {
+  numbers = path.get("d").replace("M", " ").replace("L", " ").words().map(word => float(word))
+  numbers.chunks(2).map(pair => @spot(path.x + pair[0], path.y + pair[1]))
+}
+
+pub data Ribbon { from: Spot, to: Spot, color: Text }
+
+pub data Indigo { ribbons: List<Ribbon> = [], cracks: List<Spot> = [] }
+
+pub fn Cloth.indigo(self) -> Indigo {
+  sky = @elements.find_where(each => each.tag.get("clip-path") is not none) else panic("no sky")
+  var found = Indigo {}
+  for path in @inside(sky).filter(each => each.tag.name == "path") {
+    group = @elements[path.parent else panic("it's inside the sky")]
+    if group.get("class") == "crackle" {
+      // The veins are drawn last, and all begin at the crack's center.
+      if @elements[group.end - 1].get("d") == path.get("d") { found.cracks.push(@points(path)[0]) }
+    } else if path.get("stroke") != outline {
+      [from, to] = @points(path)[..] else panic("a ribbon is straight")
+      found.ribbons.push(Ribbon { from, to, color: path.get("stroke") })
+    }
+  }
+
+  found
+}
+
+// Coordinates are written to a hundredth of a pixel.
+pub fn is_near(a: F64, b: F64) -> Bool { (a - b).abs() < 0.001 }
+
+// Says whether a spot is on the part of the ribbon that's drawn.
+pub fn Ribbon.passes(self, spot: Spot) -> Bool {
+  along = (spot.share - @from.share) / (@to.share - @from.share)
+  0.0 < along < 1.0 and is_near(spot.time, @from.time + along * (@to.time - @from.time))
 }
