@@ -145,3 +145,78 @@ test "the indigo cracks once for each year of static, whether or not a signal wa
     })
   }
 }
+
+// The caption that this year should have, from nothing that happens to the pupil later.
+fn caption_for(lesson: Lesson, now: Int) -> Text {
+  name = lesson.pupil.name
+  if now == 0 { return "{name} has heard nothing yet." }
+  year = lesson.years[now]
+  before = lesson.years[now - 1]
+  if year.theory is some(theory) and year.theory != before.theory {
+    return "{name} believes in {theory.wording()}"
+  }
+
+  if year.pupil_sent is some(:example(number)) {
+    if lesson.discoveries.any(each => each.prime == number) {
+      return "{name} sends {number}, a prime that nobody has told it."
+    }
+
+    if lesson.years[..now].all(earlier => earlier.pupil_sent is none) {
+      return name
+        + if is_prime(number) { " ventures {number}." } else { ", delighted, answers {number}." }
+    }
+  }
+
+  if year.pupil_heard is :static { return "Only static." }
+  :clear(:correction(number)) = year.pupil_heard else return ""
+  var rows = 1
+  for divisor in 2..=number.isqrt() {
+    if number % divisor == 0 { rows = divisor }
+  }
+
+  remark = if before.theory?.includes(number) == false { "It knew that by now." } else { "Oh." }
+  "It hears that {number} is {rows} × {number / rows}. {remark}"
+}
+
+test "each caption stands beside the year that it tells of" {
+  best = each_triumph()
+  for now, caption in Cloth(svg(best)).captions() {
+    expect caption == caption_for(best.lesson, now)
+  }
+}
+
+test "the roller's banner changes just as it passes the signal that changed the pupil's mind" {
+  best = each_triumph()
+  name = best.lesson.pupil.name
+  banners = Cloth(svg(best)).banners()
+  for now, year in best.lesson.years {
+    words = if year.theory is some(theory) {
+      "{name} believes in {theory.wording()}"
+    } else {
+      "{name} has heard nothing yet"
+    }
+
+    // Just after this year's signal arrives, and just before the next one does.
+    for time in [F64(now) + 0.01, F64(now) + 0.99] {
+      expect banners.filter(each => each.from <= time < each.until).map(each => each.words)
+        == [words]
+    }
+  }
+}
+
+test "nothing shows before the roller reaches it, and each stamp opens as the roller gets there" {
+  cloth = Cloth(svg(each_triumph()))
+  expect cloth.starts_hidden()
+  expect cloth.leads().size > cloth.years and cloth.leads().all(lead => 0.0 < lead < 0.51)
+
+  // The viewer takes these rules for granted when it works out where the roller is.
+  style = cloth.elements.first_where(each => each.tag.name == "style") else panic("no style")
+  for rule in [
+    ".roller \{ animation: roll linear }",
+    "roll \{ from \{ transform: translateY(0) } to \{ transform: translateY(var(--bottom)) } }",
+    ".banner \{ animation-name: show }",
+    "show \{ from, to \{ opacity: 1 } }",
+  ] {
+    expect style.words.contains(rule)
+  }
+}

@@ -160,3 +160,71 @@ pub fn Ribbon.passes(self, spot: Spot) -> Bool {
   along = (spot.share - @from.share) / (@to.share - @from.share)
   0.0 < along < 1.0 and is_near(spot.time, @from.time + along * (@to.time - @from.time))
 }
+
+// The words beside each year, or "" if there are none.
+pub fn Cloth.captions(self) -> List<Text> {
+  var lines = List.filled(@years, List<Text>())
+  for each in @elements {
+    if each.tag.name == "text" and each.x > border_edge and not each.words.starts_with("YEAR ") {
+      lines[@year_at(each.y + float(each.get("y")))].push(each.words)
+    }
+  }
+
+  lines.map(caption => caption.join(" "))
+}
+
+// A number in an element's style, such as the 750 in "animation-delay:750ms".
+fn Element.styled(self, property: Str, unit: Str) -> F64 {
+  float(between(@get("style"), "{property}:", unit) else panic("it has no {property}"))
+}
+
+fn Cloth.roller(self) -> Int {
+  @elements.find_where(each => each.get("class") == "roller") else panic("there's no roller")
+}
+
+// How far down the page the roller is, this long after the cloth was opened.
+fn Cloth.roller_at(self, ms: F64) -> F64 {
+  roller = @elements[@roller()]
+  start = @elements[roller.parent else panic("it's on the page")].y
+  start + roller.styled("--bottom", "px") * ms / roller.styled("animation-duration", "ms")
+}
+
+// What the roller says, and where it is when those words appear and disappear.
+pub data Banner { words: Text, from: F64, until: F64 }
+
+pub fn Cloth.banners(self) -> List<Banner> {
+  var found = List<Banner>()
+  for index, each in @elements {
+    if each.get("class") != "banner" { continue }
+    expect each.get("opacity") == "0"
+    start = each.styled("animation-delay", "ms")
+    found.push(Banner {
+      words: @inside(index)[0].words,
+      from: @time_at(@roller_at(start)),
+      until: @time_at(@roller_at(start + each.styled("animation-duration", "ms"))),
+    })
+  }
+
+  found
+}
+
+// For each stamp that moves, how far below the roller it is when it starts to, in years.
+pub fn Cloth.leads(self) -> List<F64> {
+  @elements
+    .filter(each => each.get("class") is "opens" | "settles")
+    .map(each => (each.y - @roller_at(each.styled("animation-delay", "ms"))) / @year_height)
+}
+
+// Says whether the roller starts above the first year, with a sheet that hides all that's to come.
+pub fn Cloth.starts_hidden(self) -> Bool {
+  roller = @roller()
+  sheet = @inside(roller)[0]
+  start = @roller_at(0.0)
+  page = @elements[0]
+  left = sheet.x + float(sheet.get("x"))
+  start <= @top
+    and @elements[roller].end == @elements.size
+    and start + float(sheet.get("height")) >= float(page.get("height"))
+    and left <= page.x
+    and left + float(sheet.get("width")) >= page.x + float(page.get("width"))
+}
