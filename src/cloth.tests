@@ -2,13 +2,21 @@
 import ./lesson { Lesson }
 import ./numbers { is_prime }
 import ./radio { Direction, Reception, Signal }
+import ./recipe
 import ./samples { sample }
 import ./viewer { Cloth, Figure, Spot, Stamp, border_edge, is_near }
 
-// The quickest lessons of several tournaments, near and far, in clear skies and in storms.
+// Lessons from near and far, in clear skies and in storms, with every habit among them.
 fn each_triumph() -> Triumph {
-  (seed, distance, static) = each((8, 5, 15), (1, 1, 0), (2, 2, 50), (3, 12, 30), (4, 7, 0))
-  sample(seed, distance, static)
+  (seed, distance, static, teacher) = each(
+    (8, 5, 15, "plod+triage"),
+    (1, 1, 0, "plod"),
+    (2, 2, 50, "repeat+warn"),
+    (3, 12, 30, "leap+correct"),
+    (4, 7, 0, "correct"),
+    (5, 60, 20, "plod+warn"),
+  )
+  sample(seed, distance, static, recipe.field([teacher]).last_items(1))
 }
 
 const purple = "#5d1a78"
@@ -219,4 +227,34 @@ test "nothing shows before the roller reaches it, and each stamp opens as the ro
   ] {
     expect style.words.contains(rule)
   }
+}
+
+test "a motif has as many petals and rays, or as many tiles, as its number says" {
+  figures = Cloth(svg(each_triumph())).counted_figures()
+  expect figures.size >= 16
+  for (figure, count) in figures { expect count == figure.number }
+}
+
+test "the head names the lesson, and the hem has the primes that the pupil found" {
+  best = each_triumph()
+  lesson = best.lesson
+  name = lesson.pupil.name
+  cloth = Cloth(svg(best))
+  texts = cloth.elements.filter(each => each.tag.name == "text")
+  expect texts.any(each => each.words == "Earth" and each.x + viewer.float(each.get("x")) < 0.0)
+  expect texts.any(each => each.words == name and each.x + viewer.float(each.get("x")) > 0.0)
+
+  [a, b, c] = lesson.discoveries.map(each => each.prime)[..] else panic("there are three")
+  years = if lesson.sky.distance == 1 { "year" } else { "years" }
+  for words in [
+    "as taught by {best.teacher.name} ({best.teacher.recipe()})",
+    "across {lesson.sky.distance} light-{years}, through {lesson.sky.static}% static",
+    "Year {cloth.years - 1}: {name} has sent back {a}, {b} and {c}. Nobody told it those.",
+  ] {
+    expect texts.any(each => each.words == words)
+  }
+
+  hem = cloth.stamps().filter(stamp => cloth.year_at(stamp.y) >= cloth.years)
+  expect hem.map(stamp => stamp.figure)
+    == [a, b, c].map(number => Figure { number, is_rosette: true })
 }

@@ -1,6 +1,7 @@
 // Reads a cloth back from its SVG, as somebody who looks at it would. It imports none of the
 // drawing code, and takes its scale of years from the labels on the selvedge.
 import html
+import math { tau }
 
 // Where the parts of the cloth end, in pixels from its center line.
 pub const sky_edge = 240.0
@@ -227,4 +228,47 @@ pub fn Cloth.starts_hidden(self) -> Bool {
     and start + float(sheet.get("height")) >= float(page.get("height"))
     and left <= page.x
     and left + float(sheet.get("width")) >= page.x + float(page.get("width"))
+}
+
+// Each motif that's defined, with the petals and rays, or the tiles, that it's drawn with.
+pub fn Cloth.counted_figures(self) -> List<(Figure, Int)> {
+  var found = List<(Figure, Int)>()
+  for index, element in @elements {
+    if element.tag.name != "g" or element.tag.get("id") is none { continue }
+    parts = @inside(index)
+    shape = figure(parts)
+    found.push((shape, if shape.is_rosette { petals(parts) } else { tiles(parts) }))
+  }
+
+  found
+}
+
+// How many dashes a dashed line of this length has.
+fn Element.dashes(self, length: F64) -> Int {
+  pitch = @get("stroke-dasharray").words().map(word => float(word))
+  (length / (pitch[0] + pitch[1])).round().to_int() else panic("it has no dashes")
+}
+
+fn petals(parts: [Element]) -> Int {
+  [outer, inner] = parts
+      .filter(part => part.tag.name == "path")
+      .map(path => path.get("d").count("Z"))[..]
+    else panic("a rosette has two rings")
+  rays = parts
+    .filter(part => part.tag.get("stroke-dasharray") is not none)
+    .sum(ring => ring.dashes(tau * float(ring.get("r"))))
+
+  // A second ring with as many petals lies on top of the first, as its accent.
+  rays + outer + if inner == outer { 0 } else { inner }
+}
+
+fn tiles(parts: [Element]) -> Int {
+  paths = parts.filter(part => part.tag.name == "path")
+  rows = paths[0].get("d").split('M').filter(row => not row.is_empty())
+  laid = rows.sum(row => {
+    right = row.cut('H').1 else panic("a row is level")
+    paths[0].dashes(float(right) - float(row.cut(' ').0))
+  })
+
+  laid + paths.count(path => path.get("d").ends_with("Z"))
 }
