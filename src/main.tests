@@ -1,5 +1,7 @@
 // These tests run the real main on a simulated machine.
-import server/scenarios { read_file, run_command }
+import server/scenarios { read_file, run_command, write_file }
+import ./lesson { teach }
+import ./tournament { Triumph }
 
 fn with_tool(scene: fn()) { scenarios.run(main, autostart: false, scene) }
 
@@ -84,6 +86,49 @@ test "the cloth of the quickest lesson is saved" with scenarios {
 
     expect run_command("--years 60 -t <b>&=plod+warn -o other.svg").exit_code == 0
     expect read_file("other.svg")?.contains("&lt;b&gt;&amp; teaches") == true
+  })
+}
+
+// cloth.tests reads such a cloth back. This ties it to the command line and the file.
+test "the saved cloth and the story are those of the quickest lesson for these options"
+    with scenarios {
+  // In the first, Plodder ties with Tutor, who entered later but stands higher.
+  (distance, static, seed) = each((2, 40, 1), (9, 5, -4))
+  planets = tournament.discover_planets(3, distance, static, seed)
+  expect planets.all(planet => planet.sky.distance == distance and planet.sky.static == static)
+  var candidates = List<((Int, Int, Int), Triumph)>()
+  for teacher in recipe.field(["Sage=leap+warn"]) {
+    lessons = planets.map(planet => teach(teacher.habits, planet.character, planet.sky, 90))
+    years = lessons.filter_map(lesson => lesson.success_year())
+    for lesson in lessons {
+      year = lesson.success_year() else continue
+      candidates.push(((year, -years.size, years.sum()), Triumph { teacher, lesson, year }))
+    }
+  }
+
+  (_, expected) = candidates.min_by(each => each.0) else panic("somebody should succeed")
+  with_tool(() => {
+    write_file("cloth.svg", "an older cloth")
+    outcome =
+      run_command("-d {distance} -s {static} --seed {seed} --pupils 3 --years 90 -t Sage=leap+warn")
+    expect outcome.exit_code == 0 and outcome.stdout.ends_with(report.story(expected))
+    expect read_file("cloth.svg") == cloth.svg(expected)
+  })
+}
+
+test "a year too few leaves an older cloth alone, and a teacher's failures out of its mean"
+    with scenarios {
+  with_tool(() => {
+    // The usual quickest lesson ends in year 40, which is its 41st.
+    write_file("cloth.svg", "an older cloth")
+    expect run_command("--years 40").exit_code == 1
+    expect read_file("cloth.svg") == "an older cloth"
+
+    outcome = run_command("--years 41")
+    expect outcome.exit_code == 0
+    rows = outcome.stdout.lines().map(line => line.words().map(word => "{word}").join(" "))
+    expect rows[3].starts_with("1 Tutor plod+triage 1/12 40.0 40 ")
+    expect rows[4] == "2 Parrot repeat 0/12 - - -" and rows[8].starts_with("2 Worrier ")
   })
 }
 
