@@ -75,6 +75,9 @@ pub fn Theory.is_right(self) -> Bool {
 pub fn Theory.first_mistake(self) -> Int? {
   claim (result is none) == @is_right()
   claim if result is some(number) { @includes(number) != has_no_divisor(number) }
+  claim if result is some(number) {
+    every smaller in 3..number { @includes(smaller) == has_no_divisor(smaller) }
+  }
 
   if @is_right() { return none }
   if @rule is :primes { return @exceptions.keys().min() }

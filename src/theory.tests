@@ -40,3 +40,4 @@ expect not Theory { rule: :primes, exceptions: Set.of([9]) }.is_right()
 expect Theory { rule: :odd }.first_mistake() == 9
 expect Theory { rule: :odd, exceptions: Set.of([9]) }.first_mistake() == 15
 expect Theory { rule: :shy_of_seven }.first_mistake() == 121
+expect Theory { rule: :primes, exceptions: Set.of([15, 9, 21]) }.first_mistake() == 9
