@@ -258,3 +258,18 @@ test "the head names the lesson, and the hem has the primes that the pupil found
   expect hem.map(stamp => stamp.figure)
     == [a, b, c].map(number => Figure { number, is_rosette: true })
 }
+
+test "neither the page nor the sky's outline crops the lesson" {
+  cloth = Cloth(svg(each_triumph()))
+  page = cloth.elements[0]
+  width = viewer.float(page.get("width"))
+  height = viewer.float(page.get("height"))
+  expect page.get("viewbox") == "0 0 {width} {height}"
+  expect cloth.stamps().all(stamp => page.x < stamp.x < page.x + width and 0.0 < stamp.y < height)
+
+  clip = cloth.elements.find_where(each => each.get("id") == "sky") else panic("there's no outline")
+  outline = cloth.inside(clip)[0]
+  expect outline.get("x") == "{-viewer.sky_edge}" and outline.get("y") == ""
+  expect viewer.float(outline.get("width")) == 2.0 * viewer.sky_edge
+  expect viewer.float(outline.get("height")) == F64(cloth.years) * cloth.year_height
+}

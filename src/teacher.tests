@@ -32,6 +32,8 @@ test "habits combine" {
   expect broadcast([:leap, :repeat], [0; 12]) == "3 5 7 11 - 23 29 31 23 29 31 37"
 }
 
+expect broadcast([:triage, :correct], [25, 9]) == "not-25 not-9"
+
 test "no mix of habits passes over a prime in an unbroken run" (answers: List<u8?>) {
   for mix in 0..1 << Habit.all.size {
     habits = Habit.all.filter(habit => ((mix >> Int(habit)) & 1) == 1)
