@@ -63,12 +63,7 @@ proof fn teacher_is_honest(habits: Set<Habit>, years: [Year], count: Int) {
 
   claim if count > 0 { is_honest(years, count - 1) }
 
-  if count > 0 {
-    teacher_is_honest(habits, years, count - 1)
-    prove teacher_acted_alone(habits, years[..count])
-    spec tape = years[..count].map(each => each.earth_heard)
-    prove tape[..count - 1] == years[..count - 1].map(each => each.earth_heard)
-  }
+  if count > 0 { teacher_is_honest(habits, years, count - 1) }
 }
 
 // What's true of the pupil after the first `count` years.
@@ -117,9 +112,4 @@ proof fn truths_make_a_sound_theory(pupil: Pupil, lesson: Lesson, now: Int) {
   require 0 <= now < lesson.years.size, knows_only_truths(pupil, lesson, now + 1)
   require identical(pupil.theory, lesson.years[now].theory)
   claim is_well_founded(lesson.years, now)
-
-  if pupil.theory is some(theory) {
-    prove every number, _ in pupil.mind.facts { theory.includes(number) == has_no_divisor(number) }
-    prove every number in theory.exceptions { pupil.mind.facts.has(number) }
-  }
 }

@@ -156,6 +156,7 @@ pub proof fn pupil_cannot_foresee(
 
   claim a[now].pupil_sent == b[now].pupil_sent and identical(a[now].theory, b[now].theory)
 
+  // So far, the pupil has heard the same in both lessons.
   prove a[..now + 1].map(each => each.pupil_heard) == b[..now + 1].map(each => each.pupil_heard)
 }
 
@@ -177,6 +178,7 @@ pub proof fn teacher_cannot_foresee(
 
   claim a[now].earth_sent == b[now].earth_sent
 
+  // So far, Earth has heard the same in both lessons.
   prove a[..now + 1].map(each => each.earth_heard) == b[..now + 1].map(each => each.earth_heard)
 }
 

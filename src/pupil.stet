@@ -109,7 +109,6 @@ fn Pupil.listen(edit self, reception: Reception) {
       // In an unbroken run, the numbers that Earth passes over aren't among its numbers.
       if @run_end is some(previous) {
         for skipped in previous + 1..number {
-          invariant identical(@mind.taste, old @mind.taste)
           invariant every other: Int {
             @mind.facts.get(other)
               == if previous < other < skipped { some(false) } else { (old @mind.facts).get(other) }

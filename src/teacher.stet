@@ -24,12 +24,13 @@ pub type Teacher {
   recited: List<Int>,      // each prime that has been put in a verse, in order
   warned_root: Int = 2,    // the root of the latest square
   subtlest_rows: Int = 2,  // the greatest `fewest_rows` among the mistakes it has corrected
-  // the latest example since its last rest
+  // The latest example that it has sent, unless it has rested since.
   pub readonly run_end: ProofOnly<Int?> = proof_only(none),
 }
   claim every planned in @verse { is_true(planned) }
   claim every prime in @recited { has_no_divisor(prime) }
   claim @warned_root >= 2
+  // The rest of the verse passes over no prime, and ends where the next one will take up.
   claim is_gapless(@run_end, @verse)
   claim if run_end_after(@run_end, @verse) is some(prime) { @recited.last() == prime }
   claim ends_in_a_row(@recited)
@@ -84,6 +85,7 @@ spec fn are_neighbors(lower: Int, upper: Int) -> Bool {
   lower < upper and every between in lower + 1..upper { not has_no_divisor(between) }
 }
 
+// What's left of a verse is still gapless once its first signal has gone.
 proof fn send_first(run_end: Int?, verse: [Signal?]) {
   require is_gapless(run_end, verse)
   claim if verse.first() is some(first) {
@@ -133,8 +135,6 @@ fn Teacher.compose_verse(edit self) {
 
   if @habits.has(:repeat) {
     for done, prime in @recited.last_items(phrase_length) {
-      invariant every planned in @verse { is_true(planned) }
-      invariant is_gapless(@run_end, @verse)
       invariant if run_end_after(@run_end, @verse) is some(latest) {
         latest == @recited[@recited.size - if done == 0 { 1 } else { 4 - done }]
       }
@@ -155,16 +155,14 @@ fn Teacher.compose_verse(edit self) {
 }
 
 fn Teacher.recite(edit self, count: Int, skipping: Int = 0) {
+  // Primes are skipped only after a rest, and then enough follow for `repeat` to say again.
   proved require skipping == 0 or count >= 3 and run_end_after(@run_end, @verse) is none
 
   var prime = @recited.last() else panic("the opening has been recited")
   for _ in 0..skipping { prime = prime_after(prime) }
   for done in 0..count {
-    invariant is_gapless(@run_end, @verse)
-    invariant if run_end_after(@run_end, @verse) is some(latest) { latest == prime }
     invariant if skipping == 0 or done > 0 { @recited.last() == prime }
     invariant if skipping == 0 { ends_in_a_row(@recited) }
-    invariant @recited.size >= 3 + done
     invariant every at in @recited.size - done + 1..@recited.size {
       are_neighbors(@recited[at - 1], @recited[at])
     }
