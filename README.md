@@ -42,18 +42,38 @@ If your system asks for reduced motion, you get the finished cloth at once.
   the borders match.
 
 ## What's proved, and what's tested
-Proved:
-- Each side hears nothing until light has had time to cross, and then just what the other sent that
-  long ago, or static. That they act on nothing else is only tested.
-- Each teacher in the standings has one lesson for each planet, under that planet's static, which
-  depends only on the year and the direction. That each teacher meets the same pupil there, fresh,
-  is only tested.
-- A lesson succeeds only with three different primes, each sent by a pupil whose theory was right,
-  heard on Earth, and never sent by Earth up to then. That such primes do get counted is only tested.
-- The theory that a pupil picks fits every fact that it holds, and no other rule, with the exceptions
-  that it would need, is simpler to that pupil. Turning signals into facts is only tested.
-- Whatever a teacher sends as a prime is one, and whatever it corrects isn't. That it never misleads
-  by leaving a prime out is only tested.
-- No lesson's third prime reached Earth sooner than that of the lesson chosen for the cloth.
+Proved, for any habits, pupil, distance and static:
+- **Nobody acts on a message before it arrives.** Each side hears nothing until light has had time to
+  cross, and then just what the other sent that long ago, or static. All that it sends, and all that
+  the pupil believes, is what a new teacher or pupil would from those years' hearing alone.
+- **Every teacher faces the same pupils and the same static.** Each teacher stands once, with one
+  lesson for each planet, which comes from its own habits and that planet and nothing else. Static
+  depends only on the planet, the year and the direction. The pupil starts fresh, and behaves the
+  same for two teachers until a signal in which they differ has had time to reach it.
+- **A lesson succeeds only with three different primes,** each sent by a pupil whose theory was right,
+  heard on Earth, and never sent by Earth up to then. Every such prime is counted, and the lesson ends
+  in the year of the third, or else when the years run out.
+- **A pupil believes the simplest theory that fits.** Its facts are just what it has heard, and what
+  unbroken runs have passed over. Its theory fits them all, no other rule with the exceptions that it
+  would need is simpler to that pupil, and its answers fit its theory. The proof takes the ten rules
+  and the measure of simplicity as given. That they match their wording is only tested.
+- **No teacher misleads.** What it sends as a prime is one, what it corrects isn't, and it never passes
+  over a prime in an unbroken run. So a pupil is right about every number that it has heard, and about
+  each exception that it makes.
+- **The standings** go by the fewest failures, and then by the fewest years.
+- **The lesson chosen for the cloth** is one that the teacher named gave in the tournament, and no
+  lesson's third prime reached Earth sooner. A tie goes to the higher teacher, and then to the earlier
+  planet.
+- **The look chosen for each square** of the pupil's border is ours if its theory is right. If it's
+  wrong, the large square's differs.
 
-The habits, the order of the standings, the drawing, the captions and the command line are only tested.
+The proofs are about runs that finish. They don't rule out running out of memory, and overflow and
+indexes are checked as the program runs. Nor do they say that any lesson will succeed.
+
+Only tested:
+- The cloth as it's drawn. Tests read the SVG back, and compare its borders, ribbons, stamps, cracks,
+  captions and banners with the lesson, year by year. They work out the animation's timing from its
+  numbers, and don't play it in a browser.
+- That the options reach the tournament, and that the chosen lesson is the one that's told and saved.
+- What each habit sends, when a pupil answers and how far ahead, and how often static strikes.
+- The printed table, and the order of teachers who tie.
