@@ -116,6 +116,13 @@ test "the saved cloth and the story are those of the quickest lesson for these o
   })
 }
 
+test "a lesson that takes 40 years succeeds within 40 years" with scenarios {
+  with_tool(() => {
+    outcome = run_command("--years 40")
+    expect outcome.exit_code == 0 and outcome.stdout.contains("Tutor taught Palix in 40 years.")
+  })
+}
+
 test "a year too few leaves an older cloth alone, and a teacher's failures out of its mean"
     with scenarios {
   with_tool(() => {
