@@ -91,9 +91,11 @@ pub spec fn pupil_acted_alone(character: Character, years: [Year]) -> Bool {
 // Runs a lesson until it succeeds, or `max_years` have passed.
 pub fn teach(habits: Set<Habit>, character: Character, sky: Sky, max_years: Int) -> Lesson {
   claim identical(result.pupil, character) and result.sky == sky
-  claim result.has_succeeded() or result.years.size >= max_years
-  claim result.years.size <= max(max_years, 0) and result.discoveries.size <= 3
+  claim result.years.size <= max(max_years + 1, 0) and result.discoveries.size <= 3
   claim if result.success_year() is some(year) { year == result.years.size - 1 }
+
+  // It's a failure only once every year in which it could have succeeded in time has been judged.
+  claim result.has_succeeded() or every year in 0..=max_years { year < result.years.size }
   claim every year in 0..result.years.size {
     is_credited(sky, result.years, result.discoveries, year)
   }

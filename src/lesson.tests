@@ -10,9 +10,9 @@ fn Setup.character(self) -> Character {
   Character.drawn(edit rng)
 }
 
-fn Setup.run(self) -> Lesson {
+fn Setup.run(self, max_years: Int = 120) -> Lesson {
   sky = Sky { distance: @distance, static: @static % 101, seed: @seed }
-  teach(Set.of(@habits), @character(), sky, 120)
+  teach(Set.of(@habits), @character(), sky, max_years)
 }
 
 fn in_clear_sky(habits: [Habit], distance: Int, max_years: Int = 300) -> Lesson {
@@ -47,6 +47,17 @@ test "a pupil who understands hasn't succeeded until Earth hears so" {
   cut_short = in_clear_sky([:plod], 5, max_years: finish - 1)
   expect cut_short.years[finish - 2].theory?.is_right() == true
   expect cut_short.success_year() is none
+}
+
+test "a limit on the years fails just the lessons that would take longer" (
+  setup: Setup,
+  other: u8,
+) {
+  time = setup.run(max_years: 255).success_year() else return
+  for limit in [time - 1, time, time + 1, Int(other)] {
+    expect setup.run(max_years: limit).success_year()
+      == if time <= limit { some(time) } else { none }
+  }
 }
 
 test "each side, given only what it heard, does just the same again" (setup: Setup) {
