@@ -18,7 +18,7 @@
 - Static never changes a number. It drowns a year's signal, and the listener knows that it did. Each
   planet and each direction has its own static.
 - Distances are whole light-years. The first signal leaves in year 0, and a lesson's time is the year
-  in which its third prime reaches Earth.
+  in which its third prime reaches Earth. A lesson whose time is exactly `--years` succeeds.
 - Every teacher opens with 3, 5, 7, and nobody on Earth mentions 2.
 - A teacher's habits take turns in a fixed order (warn, repeat, plod, leap), whatever order they're
   given in. A correction interrupts for a year. `correct` makes `triage` redundant.

@@ -88,7 +88,8 @@ pub spec fn pupil_acted_alone(character: Character, years: [Year]) -> Bool {
     and identical(turn.pupil.theory, year.theory)
 }
 
-// Runs a lesson until it succeeds, or `max_years` have passed.
+// Runs a lesson until it succeeds, or `max_years` have passed. It starts in year 0, so a prime that
+// reaches Earth in year `max_years` is still in time.
 pub fn teach(habits: Set<Habit>, character: Character, sky: Sky, max_years: Int) -> Lesson {
   claim identical(result.pupil, character) and result.sky == sky
   claim result.years.size <= max(max_years + 1, 0) and result.discoveries.size <= 3
@@ -105,7 +106,7 @@ pub fn teach(habits: Set<Habit>, character: Character, sky: Sky, max_years: Int)
 
   var lesson = Lesson { pupil: character, sky }
   var teacher = Teacher(habits), pupil = Pupil(character)
-  while lesson.years.size < max_years and not lesson.has_succeeded() {
+  while lesson.years.size <= max_years and not lesson.has_succeeded() {
     invariant teacher_after(habits, lesson.years.map(each => each.earth_heard)) is some(turn)
       and identical(turn.teacher, teacher)
     invariant pupil_after(character, lesson.years.map(each => each.pupil_heard)) is some(turn)

@@ -39,13 +39,13 @@ test "a lesson ends in the year of its third discovery" {
 test "lucky primes don't count" {
   lesson = in_clear_sky([], 1)
   expect lesson.years.count(year => year.earth_heard is :clear(s) and is_prime(s.number())) > 3
-  expect lesson.discoveries.is_empty() and lesson.years.size == 300
+  expect lesson.discoveries.is_empty() and lesson.years.size == 301
 }
 
 test "a pupil who understands hasn't succeeded until Earth hears so" {
-  finish = in_clear_sky([:plod], 5).years.size
+  finish = in_clear_sky([:plod], 5).success_year() else panic("it should succeed")
   cut_short = in_clear_sky([:plod], 5, max_years: finish - 1)
-  expect cut_short.years[finish - 2].theory?.is_right() == true
+  expect cut_short.years[finish - 1].theory?.is_right() == true
   expect cut_short.success_year() is none
 }
 

@@ -126,12 +126,12 @@ test "a lesson that takes 40 years succeeds within 40 years" with scenarios {
 test "a year too few leaves an older cloth alone, and a teacher's failures out of its mean"
     with scenarios {
   with_tool(() => {
-    // The usual quickest lesson ends in year 40, which is its 41st.
+    // The usual quickest lesson takes 40 years.
     write_file("cloth.svg", "an older cloth")
-    expect run_command("--years 40").exit_code == 1
+    expect run_command("--years 39").exit_code == 1
     expect read_file("cloth.svg") == "an older cloth"
 
-    outcome = run_command("--years 41")
+    outcome = run_command("--years 40")
     expect outcome.exit_code == 0
     rows = outcome.stdout.lines().map(line => line.words().map(word => "{word}").join(" "))
     expect rows[3].starts_with("1 Tutor plod+triage 1/12 40.0 40 ")
