@@ -32,3 +32,10 @@ check_cloth near.svg
 check_cloth far.svg
 
 "$PROGRAM" --help | grep -q -- --distance
+
+# Whatever it prints, it exits with 3 if that can't be written.
+for option in --seed=1 --habits --help; do
+  status=0
+  "$PROGRAM" "$option" > /dev/full 2> /dev/null || status=$?
+  [ "$status" = 3 ] || { echo "$option exits with $status on a full disk"; exit 1; }
+done
