@@ -55,10 +55,15 @@ fn heading(options: Options) -> Text {
   "Nine Is Not Prime: {pupils}, {distance} away, {options.static}% static, seed {options.seed}"
 }
 
-fn main() -> u8 {
-  options = cli.read<Options>(program) catch e { return cli.report(e) }
+fn run_command_line() -> u8 {
+  options = cli.read<Options>(program, prints_help: false) catch e {
+    if e.reason is not :help { return cli.report(e) }
+    io.write_stdout(e.help.map(line => "{line}\n").join(""))
+    return 0
+  }
+
   if options.habits {
-    Console.print(report.habits_table().trim_end())
+    io.write_stdout(report.habits_table())
     return 0
   }
 
@@ -66,5 +71,10 @@ fn main() -> u8 {
     return cli.report(cli.invalid(program, "--teacher: {e.message()}"))
   }
 
-  run(options, entrants) catch e { io.report(3, "nine: {e}") }
+  run(options, entrants)
+}
+
+// All output goes through io, which fails if it can't write, where Console.print would panic.
+fn main() -> u8 {
+  run_command_line() catch e { io.report(3, "nine: {e}") }
 }
