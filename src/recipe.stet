@@ -56,3 +56,5 @@ expect parse(" =plod") fails :bad_name
 expect parse("a\nb=plod") fails :bad_name
 expect field(["Hare=plod"]) fails :name_taken("Hare")
 expect field(["A=plod", "A=leap"]) fails :name_taken("A")
+expect field(["Zo\u{eb}=plod", "Zoe\u{308}=leap"]) fails :name_taken(_)
+expect field(["Hare\u{a0}=plod"]) fails :name_taken(_)
