@@ -29,5 +29,6 @@
   finds simpler.
 - "Mean years" covers only the lessons that succeeded. Teachers who tie share a rank.
 - If lessons tie for quickest, the cloth goes to the higher teacher, and then to the earlier planet.
-- An added teacher with no name is called by its habits. Two teachers can't share a name.
+- An added teacher with no name is called by its habits. Two teachers can't share a name. Names
+  that differ only in extra spaces, invisible characters or how an accent was typed are the same name.
 - The cloth replaces any file of that name. If no lesson succeeds, an older cloth is left alone.

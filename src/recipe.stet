@@ -1,5 +1,6 @@
 // Reads the teachers that a user adds, such as "Sage=plod+warn".
 import system
+import unicode
 import ./teacher { Habit }
 import ./tournament { Entrant, regulars }
 
@@ -31,12 +32,24 @@ fn parse(recipe: Str) -> Entrant {
   Entrant { name: name.trim(), habits }
 }
 
+// A name without what a reader can't see: invisible characters, the kind and number of its spaces,
+// and whether an accent was typed apart from its letter. Case counts, unlike in unicode.name_key.
+fn as_seen(name: Str) -> Text {
+  var visible = ""
+  for char in name.chars {
+    if unicode.is_default_ignorable(char) { continue }
+    visible.push_char(if char.is_space() { ' ' } else { char })
+  }
+
+  unicode.nfc(visible.words().list().join(" "))
+}
+
 // The regular teachers, and then one for each recipe.
 pub fn field(recipes: [Text]) -> List<Entrant> {
   var entrants = regulars()
   for recipe in recipes {
     entrant = parse(recipe)
-    if entrants.any(other => other.name == entrant.name) {
+    if entrants.any(other => as_seen(other.name) == as_seen(entrant.name)) {
       fail RecipeError.name_taken(entrant.name)
     }
 
