@@ -4,8 +4,17 @@ set -eu
 
 # Each run takes a few seconds. Some pupil must never get there, or it would show nothing.
 check_long_run() {
-  timeout 40 "$PROGRAM" "$@" > standings || { echo "too slow, or failed: $*"; exit 1; }
+  timeout 40 "$PROGRAM" "$@" > standings || { echo "too slow, or failed: $1 $2"; exit 1; }
   grep -Eq ' (0/[0-9]+|[0-9]/12) ' standings
 }
 
+# One teacher for each mix of habits.
+teachers=
+for habit in $("$PROGRAM" --habits | cut -d ' ' -f 1); do
+  for teacher in $teachers; do teachers="$teachers $teacher+$habit"; done
+  teachers="$teachers --teacher=$habit"
+done
+
+check_long_run --static 0 --years 100000 --pupils 1 $teachers
+check_long_run --static 90 --years 50000 --pupils 1 $teachers
 check_long_run --static 70 --years 100000
