@@ -37,7 +37,8 @@ proof fn divisors_come_in_pairs(number: Int, divisor: Int, limit: Int) {
 pub fn is_prime(number: Int) -> Bool {
   claim result == has_no_divisor(number)
 
-  number >= 2 and fewest_rows(number) is none
+  // `warn` sends squares of primes, whose only divisor would be the last one tried.
+  number >= 2 and not is_square(number) and fewest_rows(number) is none
 }
 
 pub fn prime_after(number: Int) -> Int {

@@ -2,6 +2,7 @@
 //
 // Every teacher opens with three, five, seven. After that it sings verses, to which each of its
 // habits adds a phrase, and it breaks off for a year whenever it has a mistake to correct.
+import ./miller_rabin
 import ./numbers { fewest_rows, has_no_divisor, prime_after }
 import ./radio { Reception, Signal }
 
@@ -106,7 +107,9 @@ pub fn Teacher.respond(edit self, reception: Reception) -> Signal? {
   claim is_true(result) and skips_no_prime(old @run_end, result)
   claim @run_end == next_run_end(old @run_end, result)
 
+  // Looking for a rectangle is slow when there isn't one, so primes are let by first.
   if reception is :clear(:example(guess))
+      and not miller_rabin.is_prime(guess)
       and fewest_rows(guess) is some(rows)
       and @would_correct(rows) {
     @subtlest_rows = max(@subtlest_rows, rows)

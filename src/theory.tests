@@ -25,6 +25,17 @@ test "the near misses go wrong at 49 and 121" {
   expect Rule.shy_of_seven.includes(121) and not Rule.shy_of_seven.includes(119)
 }
 
+test "an oblong is a rectangle that's longer than it's wide" {
+  for number in 2..3000 {
+    var makes_one = false
+    for rows in 2..number {
+      if number % rows == 0 and rows < number / rows { makes_one = true }
+    }
+
+    expect Rule.no_oblongs.includes(number) == not makes_one
+  }
+}
+
 test "a theory takes exceptions, and words them" {
   var theory = Theory { rule: :odd }
   expect theory.wording() == "the odd numbers"
