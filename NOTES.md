@@ -2,9 +2,15 @@
 
 ## Open questions
 - What is a prime that the pupil "was never told", when signals spend years in flight? We take the
-  strict reading: Earth had not sent it at all, heard or not, by the year that it came back.
+  strict reading: Earth had not sent it at all, heard or not, by the year that it came back. It matters
+  far away: at 50 light-years Worrier wins, but Plodder and Tutor would if only what the pupil had
+  heard counted as told.
 - Does a lucky guess count? A pupil who believes in odd numbers sends back 11 and 13 too. We say
-  no: a prime counts only if the pupil's theory was right when it sent it.
+  no: a prime counts only if the pupil's theory was right when it sent it. If luck counted,
+  Pedant would win the usual tournament, with a pupil who still believes in the odd numbers.
+- Should `--distance`, `--pupils` or `--years` have an upper limit? We set none, and give no warning.
+  At 2,500 light-years the cloth is 31 MB, and plays at about a frame a second. At 26,000 it's over
+  300 MB, and takes a minute and a half to make. Enough pupils or years will use up the memory.
 
 ## Rules that must always hold
 1. Nobody acts on a message before it arrives.

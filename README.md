@@ -15,6 +15,10 @@ saves the quickest lesson as an animated SVG: a length of wax print that comes s
 saves no cloth, if no lesson succeeds within `--years` (1,000 by default), with 2 for a wrong option,
 and with 3 if it can't write.
 
+Every year of every lesson is kept in memory, so 10,000 pupils take about 1 GB, and so do 100,000
+years in which nobody learns. The cloth grows by about 12 KB for each light-year, and more in a storm.
+Past a few hundred light-years, a browser has trouble playing it.
+
 ## The game
 Each side sends one number a year. Earth sends either a prime, or a correction: a rectangle that
 shows that nine is three by three. Static drowns some years completely.
@@ -52,7 +56,7 @@ Proved, for any habits, pupil, distance and static:
   same for two teachers until a signal in which they differ has had time to reach it.
 - **A lesson succeeds only with three different primes,** each sent by a pupil whose theory was right,
   heard on Earth, and never sent by Earth up to then. Every such prime is counted, and the lesson ends
-  in the year of the third, or else when the years run out.
+  in the year of the third. It fails only if the last year allowed has passed without a third.
 - **A pupil believes the simplest theory that fits.** Its facts are just what it has heard, and what
   unbroken runs have passed over. Its theory fits them all, no other rule with the exceptions that it
   would need is simpler to that pupil, and its answers fit its theory. The proof takes the ten rules
@@ -76,4 +80,6 @@ Only tested:
   numbers, and don't play it in a browser.
 - That the options reach the tournament, and that the chosen lesson is the one that's told and saved.
 - What each habit sends, when a pupil answers and how far ahead, and how often static strikes.
-- The printed table, and the order of teachers who tie.
+- The quick test for primes that one of the wrong rules uses, and that a teacher tries on an answer
+  before correcting it. Nothing that's proved above depends on its being right.
+- The printed table, the order of teachers who tie, and that no two teachers share a name.
