@@ -1,16 +1,9 @@
 # Notes
 
 ## Open questions
-- What is a prime that the pupil "was never told", when signals spend years in flight? We take the
-  strict reading: Earth had not sent it at all, heard or not, by the year that it came back. It matters
-  far away: at 50 light-years Worrier wins, but Plodder and Tutor would if only what the pupil had
-  heard counted as told.
-- Does a lucky guess count? A pupil who believes in odd numbers sends back 11 and 13 too. We say
-  no: a prime counts only if the pupil's theory was right when it sent it. If luck counted,
-  Pedant would win the usual tournament, with a pupil who still believes in the odd numbers.
-- Should `--distance`, `--pupils` or `--years` have an upper limit? We set none, and give no warning.
-  At 2,500 light-years the cloth is 31 MB, and plays at about a frame a second. At 26,000 it's over
-  300 MB, and takes a minute and a half to make. Enough pupils or years will use up the memory.
+- In which year is a prime "found", when we work out where a failed lesson's cloth stops? We take the
+  year in which it reached Earth, since that's when it counts. Its caption stands beside the year in
+  which the pupil sent it. Taking that year would stop some cloths sooner, by up to the distance.
 
 ## Rules that must always hold
 1. Nobody acts on a message before it arrives.
@@ -18,9 +11,18 @@
 3. A lesson succeeds only when the pupil sends back primes it was never told.
 4. A pupil believes the simplest rule that fits what it has heard.
 5. No teacher says or implies anything false about a number.
-6. The cloth shows the quickest lesson, and its halves match only where the pupil is right.
+6. The cloth shows the quickest lesson of those kept, which is all of them unless `--watch` or
+   `--planet` is given. Its halves match only where the pupil is right.
+7. Watching changes nothing. The standings are the same, and the table, story and cloth show the very
+   lessons that the standings counted.
+8. A cloth leaves out no change of theory and no prime found.
+9. A failed lesson is never shown as a success.
 
 ## Other rules
+- "Never told" means never sent by Earth, heard or not, by the year that the prime came back. A lucky
+  prime doesn't count: the pupil's theory has to be right when it sends it.
+- We put no upper limit on distance, pupils or years. Only a number too large to store is refused:
+  2^32 or more pupils or years, or 2^63 or more light-years.
 - Static never changes a number. It drowns a year's signal, and the listener knows that it did. Each
   planet and each direction has its own static.
 - Distances are whole light-years. The first signal leaves in year 0, and a lesson's time is the year
@@ -37,4 +39,15 @@
 - If lessons tie for quickest, the cloth goes to the higher teacher, and then to the earlier planet.
 - An added teacher with no name is called by its habits. Two teachers can't share a name. Names
   that differ only in extra spaces, invisible characters or how an accent was typed are the same name.
-- The cloth replaces any file of that name. If no lesson succeeds, an older cloth is left alone.
+- `--watch` matches a name in the same way, so case counts. `--planet` counts from 1, in the order that
+  settles ties. A wrong one is refused before the tournament, with the teachers' names or the range.
+- If every kept lesson failed, the one with the most primes found is shown. Ties go to the earlier row.
+- A failed lesson's cloth runs through the last year in which the theory changed or a prime was found
+  (0 if none), plus twice the distance, plus 10, or through `--years` if that's sooner. Its hem says
+  that it failed, after how many years, and what the pupil believed at the end.
+- A year takes 1.5 seconds to print, unless the cloth would then take over two minutes, in which case
+  it's printed faster. The roller stays in view in a 900-pixel window.
+- A year has one caption, and a change of theory comes first, but a prime found is always captioned too.
+- The cloth has a key to its colors and shapes. A block looks tiled, however large its number.
+- The cloth replaces any file of that name. If no lesson succeeds and none is watched, an older cloth
+  is left alone.
