@@ -1,7 +1,9 @@
 // The command line. This is the only module that reads or writes anything.
 import cli
 import io
+import system
 import ./cloth
+import ./lesson { in_years }
 import ./radio { Distance, Percent }
 import ./recipe
 import ./report
@@ -9,7 +11,8 @@ import ./tournament { Entrant }
 
 const program = "nine"
 
-type Count = u32 where it >= 1
+// This isn't a u32, whose own range check would tell the user that 0 is allowed.
+type Count = Int where it >= 1, "must be at least 1", it <= u32.max_value(), "is too large"
 
 // Runs a tournament of radio teachers, who try to get the primes across to distant planets.
 // Prints the standings, and saves the quickest lesson as an animated SVG.
@@ -19,8 +22,8 @@ data Options {
   teachers: List<Text>,    // add a teacher, as in Sage=plod+warn
   habits: Bool,            // list the habits that a teacher can combine, and stop
   out: cli.File?,          // where to save the cloth (cloth.svg by default)
-  pupils: Count = 12,      // how many planets are listening
-  years: Count = 1000,     // how long Earth keeps trying
+  pupils: Count = 12,      // how many planets are listening (at least 1)
+  years: Count = 1000,     // how long Earth keeps trying (at least 1)
   seed: Int = 8,           // chooses the pupils, and when static strikes
 }
 
@@ -39,7 +42,7 @@ fn run(options: Options, entrants: [Entrant]) -> u8 {
 
   best = tournament.quickest(standings) else return io.report(
     1,
-    "nine: no lesson succeeded within {options.years} years. Try more --years, or less --distance or --static.",
+    "nine: no lesson succeeded within {system.unquoted_line(in_years(options.years))}. Try more --years, or less --distance or --static.",
   )
 
   io.write_stdout("\n{report.story(best)}")
@@ -50,7 +53,7 @@ fn run(options: Options, entrants: [Entrant]) -> u8 {
 }
 
 fn heading(options: Options) -> Text {
-  pupils = Int(options.pupils).with_noun("pupil", "pupils")
+  pupils = options.pupils.with_noun("pupil", "pupils")
   distance = options.distance.with_noun("light-year", "light-years")
   "Nine Is Not Prime: {pupils}, {distance} away, {options.static}% static, seed {options.seed}"
 }

@@ -1,5 +1,5 @@
 // These tests run the real main on a simulated machine.
-import server/scenarios { read_file, run_command, write_file }
+import server/scenarios { CommandResult, read_file, run_command, write_file }
 import ./lesson { teach }
 import ./tournament { Triumph }
 
@@ -42,6 +42,27 @@ test "numbers out of range are refused" with scenarios {
       outcome = run_command(arguments)
       expect outcome.exit_code == 2 and outcome.stdout == ""
     }
+  })
+}
+
+test "a count that's refused is never said to start from 0" with scenarios {
+  option = each("--pupils", "--years")
+  with_tool(() => {
+    for (count, reason) in [
+      (-1, "must be at least 1"),
+      (0, "must be at least 1"),
+      (1 << 32, "is too large"),
+    ] {
+      expect run_command("{option} {count}")
+        == CommandResult { exit_code: 2, stderr: "nine: {option}: {reason} (see --help)\n" }
+    }
+  })
+}
+
+test "one year isn't called years" with scenarios {
+  with_tool(() => {
+    expect run_command("--years 1").stderr.contains("within 1 year. ")
+    expect run_command("--pupils 1 -s 100").stderr.contains("within 1000 years. ")
   })
 }
 
