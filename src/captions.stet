@@ -1,5 +1,6 @@
 // The notes beside the cloth, which follow the pupil.
 import markup
+import ./excerpt
 import ./layout { cloth_edge, middle_of }
 import ./lesson { Lesson }
 import ./motifs { Dye, ink, short }
@@ -11,7 +12,7 @@ type Caption = belief(Theory) | aside(Text)
 
 fn captions(lesson: Lesson) -> Map<Int, Caption> {
   var found = Map<Int, Caption>()
-  for now in 0..lesson.years.size {
+  for now in 0..excerpt.years(lesson).size {
     if aside(lesson, now) is some(words) { found[now] = :aside(words) }
   }
 
@@ -24,8 +25,9 @@ fn aside(lesson: Lesson, now: Int) -> Text? {
   year = lesson.years[now]
   if now == 0 { return "{name} has heard nothing yet." }
 
-  due = now + lesson.sky.distance
-  if lesson.discoveries.first_where(discovery => discovery.year == due) is some(discovery) {
+  distance = lesson.sky.distance
+  if lesson.discoveries.first_where(discovery => discovery.year - distance == now)
+      is some(discovery) {
     return "{name} sends {discovery.prime}, a prime that nobody has told it."
   }
 

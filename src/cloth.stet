@@ -2,12 +2,14 @@
 import markup
 import ./captions
 import ./crossings
+import ./excerpt
 import ./layout { cloth_edge, middle_of, pattern_edge, sky_edge, year_height }
+import ./lesson { Lesson, discoveries_needed, in_years }
 import ./motifs { Dye, Motif, Stamps, ink, legend, paper, wax }
 import ./pattern
 import ./press
 import ./theory { in_words }
-import ./tournament { Triumph }
+import ./tournament { Entrant }
 
 const page_width = 1290
 const margin = 24
@@ -15,17 +17,18 @@ const head_height = 150
 const hem_height = 230
 const indigo = "#1b2a6b"
 
-pub fn svg(best: Triumph) -> Text {
+pub fn svg(teacher: Entrant, lesson: Lesson) -> Text {
   var stamps = Stamps()
-  length = best.lesson.years.size * year_height
+  years = excerpt.years(lesson).size
+  length = years * year_height
   page_height = margin + head_height + length + hem_height + margin
-  halves = pattern.draw(best.lesson, edit stamps)
-  sky = crossings.draw(best.lesson, edit stamps)
-  ends: Html =
-    "{head(best, edit stamps)}<g transform='translate(0 {length})'>{hem(best, edit stamps)}</g>"
+  halves = pattern.draw(lesson, edit stamps)
+  sky = crossings.draw(lesson, edit stamps)
+  ends: Html = "{head(teacher, lesson, edit stamps)}<g transform='translate(0 {length})'>{hem(lesson, edit stamps)}</g>"
+  teaches = if lesson.has_succeeded() { "teaches" } else { "fails to teach" }
   page: Html = """
     <svg xmlns="http://www.w3.org/2000/svg" width="{page_width}" height="{page_height}" viewBox="0 0 {page_width} {page_height}" font-family="Georgia, 'Liberation Serif', serif">
-    <title>Nine Is Not Prime: {best.teacher.name} teaches {best.lesson.pupil.name}</title>
+    <title>Nine Is Not Prime: {teacher.name} {teaches} {lesson.pupil.name}</title>
     {press.style}<defs>
     <clipPath id="sky"><rect x="{-sky_edge}" width="{2 * sky_edge}" height="{length}"/></clipPath>
     {textures()}
@@ -36,10 +39,10 @@ pub fn svg(best: Triumph) -> Text {
     <g clip-path="url(#sky)">{indigo_ground(sky_edge, 0, length)}
     {sky}</g>
     {halves}
-    {selvedges(best.lesson.years.size)}
+    {selvedges(years)}
     {ends}
-    {captions.draw(best.lesson)}
-    {press.roller(best.lesson, length + hem_height + 2 * margin)}
+    {captions.draw(lesson)}
+    {press.roller(lesson, length + hem_height + 2 * margin)}
     </g>
     </svg>
 
@@ -67,36 +70,75 @@ fn teeth(top: Int) -> Html {
 }
 
 // The title is printed between a nine and a seven, and each side is labeled.
-fn head(best: Triumph, edit stamps: Stamps) -> Html {
-  sky = best.lesson.sky
+fn head(teacher: Entrant, lesson: Lesson, edit stamps: Stamps) -> Html {
+  sky = lesson.sky
   side = (sky_edge + pattern_edge) / 2
   distance = sky.distance.with_noun("light-year", "light-years")
+  taught = if lesson.has_succeeded() { "taught" } else { "attempted" }
   """
     {indigo_ground(pattern_edge, -head_height, head_height)}{teeth(-head_height)}{teeth(-16)}
     <g transform="translate({-side} -88)">{stamps.print(:rosette(7), :marigold, 76)}</g>
     <g transform="translate({side} -88)">{stamps.print(:block(9), :lagoon, 76)}</g>
     <g fill="{wax}"><g font-weight="bold">{legend("NINE IS NOT PRIME", 0, -78, 46, 520)}
-    {legend("Earth", -side, -26, 19, 200)}{legend(best.lesson.pupil.name, side, -26, 19, 200)}</g>
-    <g font-style="italic">{legend("as taught by {best.teacher.name} ({best.teacher.recipe()})", 0, -52, 18, 500)}
+    {legend("Earth", -side, -26, 19, 200)}{legend(lesson.pupil.name, side, -26, 19, 200)}</g>
+    <g font-style="italic">{legend("as {taught} by {teacher.name} ({teacher.recipe()})", 0, -52, 18, 500)}
     {legend("across {distance}, through {sky.static}% static", 0, -29, 18, 500)}</g></g>
     """
 }
 
-// The cloth ends with the primes that the pupil found.
-fn hem(best: Triumph, edit stamps: Stamps) -> Html {
-  primes = best.lesson.discoveries.map(discovery => discovery.prime)
-  var rosettes = List<Html>()
-  for index, prime in primes {
-    x = (2 * index + 1 - primes.size) * 120
-    dye: Dye = if index % 2 == 0 { :marigold } else { :scarlet }
-    rosettes.push("<g transform='translate({x} 98)'>{stamps.print(Motif.of(prime), dye, 140)}</g>")
+fn hem(lesson: Lesson, edit stamps: Stamps) -> Html {
+  outcome = if lesson.success_year() is some(year) {
+    success(lesson, year, edit stamps)
+  } else {
+    failure(lesson, edit stamps)
   }
 
-  words = "Year {best.year}: {best.lesson.pupil.name} has sent back {in_words(primes)}. Nobody told it those."
+  "{indigo_ground(pattern_edge, 0, hem_height)}{teeth(0)}{teeth(hem_height - 16)}{outcome}"
+}
+
+fn success(lesson: Lesson, year: Int, edit stamps: Stamps) -> Html {
+  primes = lesson.primes_found()
+  words = "Year {year}: {lesson.pupil.name} has sent back {in_words(primes)}. Nobody told it those."
   """
-    {indigo_ground(pattern_edge, 0, hem_height)}{teeth(0)}{teeth(hem_height - 16)}{rosettes}
+    {trophies(primes, 98, 140, edit stamps)}
     <g fill="{wax}" font-style="italic">{legend(words, 0, 198, 22, 880)}</g>
     """
+}
+
+fn failure(lesson: Lesson, edit stamps: Stamps) -> Html {
+  name = lesson.pupil.name
+  primes = lesson.primes_found()
+  found = if primes.is_empty() { "no prime that counted" } else { "only {in_words(primes)}" }
+  belief = if lesson.last_theory() is some(theory) {
+    "believed in {theory.wording()}"
+  } else {
+    "had heard nothing, and had no theory"
+  }
+
+  """
+    {trophies(primes, 108, 80, edit stamps)}
+    <g fill="{wax}"><g font-weight="bold">{legend("The lesson failed after {in_years(lesson.last_year())}.", 0, 54, 30, 880)}</g>
+    <g font-style="italic">{legend("{name} sent back {found}.", 0, 174, 20, 880)}
+    {legend("At the end, {name} {belief}.", 0, 200, 20, 880)}</g></g>
+    """
+}
+
+// A rosette for each prime that the pupil found, and an empty ring for each that it still needed.
+fn trophies(primes: [Int], y: Int, size: Int, edit stamps: Stamps) -> List<Html> {
+  var parts = List<Html>()
+  for index in 0..discoveries_needed {
+    x = (2 * index + 1 - discoveries_needed) * 120
+    dye: Dye = if index % 2 == 0 { :marigold } else { :scarlet }
+    trophy: Html = if primes.get(index) is some(prime) {
+      stamps.print(Motif.of(prime), dye, size)
+    } else {
+      "<circle r='{size / 2 - 2}' fill='none' stroke='#8fa6e6' stroke-width='3' stroke-dasharray='5 7'/>"
+    }
+
+    parts.push("<g transform='translate({x} {y})'>{trophy}</g>")
+  }
+
+  parts
 }
 
 // The plain strips along both sides, which count the years.

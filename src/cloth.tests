@@ -1,13 +1,12 @@
 // These tests read the finished SVG back, and set it beside the lesson that it's meant to show.
-import ./lesson { Lesson }
 import ./numbers { is_prime }
 import ./radio { Direction, Reception, Signal }
 import ./recipe
-import ./samples { sample }
+import ./samples { Sample, attempt, sample }
 import ./viewer { Cloth, Figure, Spot, Stamp, border_edge, is_near }
 
 // Lessons from near and far, in clear skies and in storms, with every habit among them.
-fn each_triumph() -> Triumph {
+fn each_triumph() -> Sample {
   (seed, distance, static, teacher) = each(
     (8, 5, 15, "plod+triage"),
     (1, 1, 0, "plod"),
@@ -19,14 +18,35 @@ fn each_triumph() -> Triumph {
   sample(seed, distance, static, recipe.field([teacher]).last_items(1))
 }
 
+// Failures with no theory, with a wrong one, with one prime and with two, and one that's cut short
+// before anything can arrive.
+fn each_failure() -> Sample {
+  (seed, distance, static, habits, max_years, found) = each(
+    (8, 3, 100, "repeat", 60, 0),
+    (8, 5, 15, "warn", 1000, 0),
+    (8, 5, 15, "plod", 40, 1),
+    (8, 5, 15, "plod", 41, 2),
+    (1, 9, 30, "leap", 1, 0),
+  )
+  failed = attempt(seed, distance, static, habits, max_years)
+  expect failed.lesson.discoveries.size == found
+  failed
+}
+
+fn each_sample() -> Sample {
+  if each(true, false) { each_triumph() } else { each_failure() }
+}
+
+fn Sample.cloth(self) -> Cloth { Cloth(svg(@teacher, @lesson)) }
+
 const purple = "#5d1a78"
 
 test "the borders show the truth, and what the pupil believed in each year" {
-  best = each_triumph()
-  cloth = Cloth(svg(best))
-  expect cloth.years == best.lesson.years.size
+  shown = each_sample()
+  cloth = shown.cloth()
+  expect cloth.years == excerpt.years(shown.lesson).size
   borders = cloth.stamps().filter(stamp => viewer.sky_edge < stamp.x.abs() < border_edge)
-  for now, year in best.lesson.years {
+  for now, year in excerpt.years(shown.lesson) {
     row = borders.filter(stamp => cloth.year_at(stamp.y) == now)
     ours = row.filter(stamp => stamp.x < 0.0)
     theirs = row.filter(stamp => stamp.x > 0.0).map(stamp => Stamp { ..stamp, x: -stamp.x })
@@ -64,7 +84,7 @@ data Journey { direction: Direction, sent: Int, signal: Signal?, is_lost: Bool }
 
 fn journeys(lesson: Lesson) -> List<Journey> {
   var found = List<Journey>()
-  for sent, year in lesson.years {
+  for sent, year in excerpt.years(lesson) {
     arrival = lesson.years.get(sent + lesson.sky.distance)
     for (direction, signal, heard) in [
       (Direction.outbound, year.earth_sent, arrival?.pupil_heard),
@@ -102,10 +122,10 @@ fn Journey.colors(self, lesson: Lesson) -> List<Text> {
 }
 
 test "each signal has a ribbon, stamped with its number as far as it got" {
-  best = each_triumph()
-  lesson = best.lesson
+  shown = each_sample()
+  lesson = shown.lesson
   distance = lesson.sky.distance
-  cloth = Cloth(svg(best))
+  cloth = shown.cloth()
   indigo = cloth.indigo()
   beads = cloth.stamps().filter(stamp => {
     stamp.x.abs() < viewer.sky_edge and 0 <= cloth.year_at(stamp.y) < cloth.years
@@ -143,13 +163,13 @@ test "each signal has a ribbon, stamped with its number as far as it got" {
 }
 
 test "the indigo cracks once for each year of static, whether or not a signal was sent" {
-  best = each_triumph()
-  cracks = Cloth(svg(best)).indigo().cracks
-  lost = journeys(best.lesson).filter(journey => journey.is_lost)
+  shown = each_sample()
+  cracks = shown.cloth().indigo().cracks
+  lost = journeys(shown.lesson).filter(journey => journey.is_lost)
   expect cracks.size == lost.size
   for journey in lost {
     expect cracks.any(crack => {
-      journey.progress(crack, best.lesson.sky.distance) is some(share) and 0.0 < share < 1.0
+      journey.progress(crack, shown.lesson.sky.distance) is some(share) and 0.0 < share < 1.0
     })
   }
 }
@@ -187,17 +207,15 @@ fn caption_for(lesson: Lesson, now: Int) -> Text {
 }
 
 test "each caption stands beside the year that it tells of" {
-  best = each_triumph()
-  for now, caption in Cloth(svg(best)).captions() {
-    expect caption == caption_for(best.lesson, now)
-  }
+  shown = each_sample()
+  for now, caption in shown.cloth().captions() { expect caption == caption_for(shown.lesson, now) }
 }
 
 test "the roller's banner changes just as it passes the signal that changed the pupil's mind" {
-  best = each_triumph()
-  name = best.lesson.pupil.name
-  banners = Cloth(svg(best)).banners()
-  for now, year in best.lesson.years {
+  shown = each_sample()
+  name = shown.lesson.pupil.name
+  banners = shown.cloth().banners()
+  for now, year in excerpt.years(shown.lesson) {
     words = if year.theory is some(theory) {
       "{name} believes in {theory.wording()}"
     } else {
@@ -213,7 +231,7 @@ test "the roller's banner changes just as it passes the signal that changed the 
 }
 
 test "nothing shows before the roller reaches it, and each stamp opens as the roller gets there" {
-  cloth = Cloth(svg(each_triumph()))
+  cloth = each_sample().cloth()
   expect cloth.starts_hidden()
   expect cloth.leads().size > cloth.years and cloth.leads().all(lead => 0.0 < lead < 0.51)
 
@@ -230,16 +248,16 @@ test "nothing shows before the roller reaches it, and each stamp opens as the ro
 }
 
 test "a motif has as many petals and rays, or as many tiles, as its number says" {
-  figures = Cloth(svg(each_triumph())).counted_figures()
+  figures = each_sample().cloth().counted_figures()
   expect figures.size >= 16
   for (figure, count) in figures { expect count == figure.number }
 }
 
 test "the head names the lesson, and the hem has the primes that the pupil found" {
-  best = each_triumph()
-  lesson = best.lesson
+  shown = each_triumph()
+  lesson = shown.lesson
   name = lesson.pupil.name
-  cloth = Cloth(svg(best))
+  cloth = shown.cloth()
   texts = cloth.elements.filter(each => each.tag.name == "text")
   expect texts.any(each => each.words == "Earth" and each.x + viewer.float(each.get("x")) < 0.0)
   expect texts.any(each => each.words == name and each.x + viewer.float(each.get("x")) > 0.0)
@@ -247,7 +265,7 @@ test "the head names the lesson, and the hem has the primes that the pupil found
   [a, b, c] = lesson.discoveries.map(each => each.prime)[..] else panic("there are three")
   years = if lesson.sky.distance == 1 { "year" } else { "years" }
   for words in [
-    "as taught by {best.teacher.name} ({best.teacher.recipe()})",
+    "as taught by {shown.teacher.name} ({shown.teacher.recipe()})",
     "across {lesson.sky.distance} light-{years}, through {lesson.sky.static}% static",
     "Year {cloth.years - 1}: {name} has sent back {a}, {b} and {c}. Nobody told it those.",
   ] {
@@ -259,8 +277,40 @@ test "the head names the lesson, and the hem has the primes that the pupil found
     == [a, b, c].map(number => Figure { number, is_rosette: true })
 }
 
+test "a failed lesson's cloth says that it failed, when, and what the pupil believed" {
+  failed = each_failure()
+  lesson = failed.lesson
+  name = lesson.pupil.name
+  cloth = failed.cloth()
+  last = lesson.years.size - 1
+  primes = lesson.discoveries.map(each => each.prime)
+  expect cloth.hem() == [
+    "The lesson failed after {last} {if last == 1 { "year" } else { "years" }}.",
+    match primes[..] {
+      [a] => "{name} sent back only {a}."
+      [a, b] => "{name} sent back only {a} and {b}."
+      else => "{name} sent back no prime that counted."
+    },
+    match lesson.years[last].theory {
+      some(theory) => "At the end, {name} believed in {theory.wording()}."
+      none => "At the end, {name} had heard nothing, and had no theory."
+    },
+  ]
+
+  rosettes = cloth.stamps().filter(stamp => cloth.year_at(stamp.y) >= cloth.years)
+  expect rosettes.map(stamp => stamp.figure.number) == primes
+  for boast in ["teaches", "taught", "Nobody told it those"] {
+    expect not cloth.elements.any(each => each.words.contains(boast))
+  }
+}
+
+test "a planet that's too far to count the years to still has a cloth" {
+  cloth = attempt(1, Int.max_value(), 30, "plod", 20).cloth()
+  expect cloth.years == 21 and cloth.indigo().ribbons.size == 21
+}
+
 test "neither the page nor the sky's outline crops the lesson" {
-  cloth = Cloth(svg(each_triumph()))
+  cloth = each_sample().cloth()
   page = cloth.elements[0]
   width = viewer.float(page.get("width"))
   height = viewer.float(page.get("height"))

@@ -3,6 +3,7 @@
 import markup
 import math { tau }
 import random
+import ./excerpt
 import ./layout { middle_of, sky_edge, year_height }
 import ./lesson { Lesson }
 import ./motifs { Dye, Motif, Stamps, ink, short, wax }
@@ -17,7 +18,7 @@ const stations: List<(F64, Int)> = [(0.085, 66), (0.41, 46), (0.755, 46)]
 data Crossing {
   direction: Direction,
   sent: Int,
-  due: Int,
+  distance: Int,  // this can be any Int, so the year of arrival may not fit in one
   signal: Signal?,
   is_drowned: Bool,
   is_discovery: Bool,
@@ -25,16 +26,17 @@ data Crossing {
 
 fn crossings(lesson: Lesson) -> List<Crossing> {
   var found = List<Crossing>()
+  distance = lesson.sky.distance
   for direction in Direction.all {
-    for sent, year in lesson.years {
-      due = sent + lesson.sky.distance
+    for sent, year in excerpt.years(lesson) {
       found.push(Crossing {
         direction,
         sent,
-        due,
+        distance,
         signal: year.sent(direction),
         is_drowned: lesson.sky.drowns(direction, sent),
-        is_discovery: direction is :homeward and lesson.discoveries.any(each => each.year == due),
+        is_discovery: direction is :homeward
+          and lesson.discoveries.any(each => each.year - distance == sent),
       })
     }
   }
@@ -50,7 +52,7 @@ fn Crossing.point(self, share: F64) -> Point {
   from_earth = if @direction is :outbound { share } else { 1.0 - share }
   Point {
     x: (from_earth * 2.0 - 1.0) * F64(sky_edge),
-    y: F64(middle_of(@sent)) + share * F64((@due - @sent) * year_height),
+    y: F64(middle_of(@sent)) + share * (F64(@distance) * F64(year_height)),
   }
 }
 
@@ -68,11 +70,11 @@ fn Crossing.dye(self) -> Dye {
   }
 }
 
-// Ribbons and cracks that run past the end of the lesson are left for the caller to trim.
+// Ribbons and cracks that run past the end of the cloth are left for the caller to trim.
 pub fn draw(lesson: Lesson, edit stamps: Stamps) -> Html {
   var rng = random.new(lesson.sky.seed)
   var cracks = List<Html>(), ribbons = List<Html>(), beads = List<Html>()
-  end = F64(lesson.years.size * year_height)
+  end = F64(excerpt.years(lesson).size * year_height)
 
   // The farther the planet, the more signals are in flight side by side.
   width = min(9.0, 0.22 * F64(2 * sky_edge) / F64(lesson.sky.distance))

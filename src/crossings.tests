@@ -3,12 +3,13 @@ import ./samples { sample }
 test "a ribbon reaches the far edge just when its signal is heard there" {
   lesson = sample(each(1, 2), distance: each(1, 7), static: 30).lesson
   for crossing in crossings(lesson) {
-    year = lesson.years.get(crossing.due) else continue
+    due = crossing.sent + lesson.sky.distance
+    year = lesson.years.get(due) else continue
     is_outbound = crossing.direction is :outbound
     heard = if is_outbound { year.pupil_heard } else { year.earth_heard }
     far_edge = if is_outbound { 240.0 } else { -240.0 }
     expect crossing.point(0.0) == Point { x: -far_edge, y: F64(middle_of(crossing.sent)) }
-    expect crossing.point(1.0) == Point { x: far_edge, y: F64(middle_of(crossing.due)) }
+    expect crossing.point(1.0) == Point { x: far_edge, y: F64(middle_of(due)) }
     expect (crossing.reach() < 1.0) == (heard is :static)
     if heard is :clear(signal) { expect crossing.signal == signal }
   }

@@ -226,6 +226,18 @@ pub fn Lesson.success_year(self) -> Int? {
   @discoveries.get(discoveries_needed - 1)?.year
 }
 
+// The year in which the lesson ended, whether it succeeded or not.
+pub fn Lesson.last_year(self) -> Int { @years.size - 1 }
+
+// The year in which the pupil came to believe in the primes, with no exceptions.
+pub fn Lesson.understood_year(self) -> Int? {
+  @years.find_where(year => year.theory is some(theory) and theory.is_right())
+}
+
+pub fn Lesson.last_theory(self) -> Theory? { @years.last()?.theory }
+
+pub fn Lesson.primes_found(self) -> List<Int> { @discoveries.map(discovery => discovery.prime) }
+
 // Each theory that the pupil took up, with the year in which it did.
 pub fn Lesson.changes_of_mind(self) -> List<(Int, Theory)> {
   var changes = List<(Int, Theory)>()

@@ -8,6 +8,7 @@ import ./radio { Distance, Percent }
 import ./recipe
 import ./report
 import ./tournament { Entrant }
+import ./watch { Focus }
 
 const program = "nine"
 
@@ -25,20 +26,28 @@ data Options {
   pupils: Count = 12,      // how many planets are listening (at least 1)
   years: Count = 1000,     // how long Earth keeps trying (at least 1)
   seed: Int = 8,           // chooses the pupils, and when static strikes
+  watch: Text?,            // watch this teacher's lessons, won or lost
+  planet: Text?,           // watch this planet's lessons, counting from 1
 }
 
 Options is cli.Cli {
   distance as "-d --distance LIGHT_YEARS",
   static as "-s --static PERCENT",
   out as "-o --out FILE",
-  teachers as "-t --teacher NAME=HABIT+HABIT"
+  teachers as "-t --teacher NAME=HABIT+HABIT",
+  watch as "--watch TEACHER",
+  planet as "--planet N"
 }
 
-fn run(options: Options, entrants: [Entrant]) -> u8 {
+fn run(options: Options, entrants: [Entrant], focus: Focus?) -> u8 {
   planets =
     tournament.discover_planets(options.pupils, options.distance, options.static, options.seed)
   standings = tournament.compete(entrants, planets, options.years)
   io.write_stdout("{heading(options)}\n\n{report.standings_table(standings)}")
+
+  if focus is some(wanted) {
+    io.write_stdout("\n{report.lessons_table(watch.rows(standings, wanted))}")
+  }
 
   best = tournament.quickest(standings) else return io.report(
     1,
@@ -47,7 +56,7 @@ fn run(options: Options, entrants: [Entrant]) -> u8 {
 
   io.write_stdout("\n{report.story(best)}")
   path: Path = if options.out is some(file) { file.path() } else { "cloth.svg" }
-  io.save_or_print(path, add => add(cloth.svg(best)))
+  io.save_or_print(path, add => add(cloth.svg(best.teacher, best.lesson)))
   Log.line("The cloth is in {path}. Open it in a browser.")
   0
 }
@@ -74,7 +83,11 @@ fn run_command_line() -> u8 {
     return cli.report(cli.invalid(program, "--teacher: {e.message()}"))
   }
 
-  run(options, entrants)
+  focus = watch.focus(options.watch, options.planet, entrants, options.pupils) catch e {
+    return cli.report(cli.invalid(program, e.message()))
+  }
+
+  run(options, entrants, focus)
 }
 
 // All output goes through io, which fails if it can't write, where Console.print would panic.

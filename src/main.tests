@@ -133,7 +133,7 @@ test "the saved cloth and the story are those of the quickest lesson for these o
     outcome =
       run_command("-d {distance} -s {static} --seed {seed} --pupils 3 --years 90 -t Sage=leap+warn")
     expect outcome.exit_code == 0 and outcome.stdout.ends_with(report.story(expected))
-    expect read_file("cloth.svg") == cloth.svg(expected)
+    expect read_file("cloth.svg") == cloth.svg(expected.teacher, expected.lesson)
   })
 }
 
@@ -164,5 +164,33 @@ test "a cloth that can't be saved is an error" with scenarios {
   with_tool(() => {
     outcome = run_command("--years 60 -o nowhere/cloth.svg")
     expect outcome.exit_code == 3 and outcome.stderr.contains("no such file or folder")
+  })
+}
+
+test "a teacher who didn't enter is refused, with the names of those who did" with scenarios {
+  with_tool(() => {
+    outcome = run_command("-t Sage=plod --watch {each("tutor", "Owl", "plod")} --planet 1")
+    expect outcome.exit_code == 2 and outcome.stdout == "" and read_file("cloth.svg") is none
+    expect outcome.stderr.contains("Parrot, Plodder, Pedant, Hare, Worrier, Tutor, Sage (")
+  })
+}
+
+test "a planet that isn't listening is refused, with the range" with scenarios {
+  with_tool(() => {
+    outcome = run_command("--pupils 3 --planet {each("4", "0", "-1", "x", "9".repeat(30))}")
+    expect outcome.exit_code == 2 and outcome.stdout == "" and read_file("cloth.svg") is none
+    expect outcome.stderr.contains("--planet: must be from 1 to 3 (")
+  })
+}
+
+test "a table of the kept lessons follows the standings" with scenarios {
+  with_tool(() => {
+    expect run_command("--pupils 3 --years 50 --watch Pedant --planet 2").stdout.contains("""
+      17 of 23
+
+      Teacher  Planet  Pupil  Understood  Years  Found  Last theory
+      Pedant        2  Mbewa          47      -      0  the primes
+
+      """)
   })
 }

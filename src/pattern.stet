@@ -1,6 +1,7 @@
 // The two halves of the pattern. Ours shows some numbers as they are, and the pupil's is its mirror
 // image, showing the same numbers as the pupil believed them to be in that year.
 import markup
+import ./excerpt
 import ./layout { middle_of, pattern_edge, sky_edge, year_height }
 import ./lesson { Lesson }
 import ./motifs { Dye, Motif, Stamps, ink, wax }
@@ -79,7 +80,7 @@ fn pupil_look(square: Square, year: Int, theory: Theory) -> Look {
 
 pub fn draw(lesson: Lesson, edit stamps: Stamps) -> List<Html> {
   var parts = List<Html>()
-  for now, year in lesson.years {
+  for now, year in excerpt.years(lesson) {
     if year.theory is none { parts.push(undyed(now)) }
     for square in squares(now) {
       parts.push(print(square, -square.x, our_look(square, now), edit stamps))

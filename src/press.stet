@@ -1,6 +1,7 @@
 // The animation. The finished cloth is all there, under a sheet of the page's color, which a roller
 // draws down at a steady pace. A viewer that doesn't animate shows the finished cloth.
 import markup
+import ./excerpt
 import ./layout { cloth_edge, middle_of, year_height }
 import ./lesson { Lesson }
 import ./motifs { Dye, Motif, ink, legend, paper, wax }
@@ -35,7 +36,7 @@ fn banners(lesson: Lesson) -> List<Banner> {
     from = year
   }
 
-  found.push(Banner { words, from, until: lesson.years.size })
+  found.push(Banner { words, from, until: excerpt.years(lesson).size })
   found
 }
 

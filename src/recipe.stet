@@ -44,12 +44,14 @@ fn as_seen(name: Str) -> Text {
   unicode.nfc(visible.words().list().join(" "))
 }
 
+pub fn is_same_name(a: Str, b: Str) -> Bool { as_seen(a) == as_seen(b) }
+
 // The regular teachers, and then one for each recipe.
 pub fn field(recipes: [Text]) -> List<Entrant> {
   var entrants = regulars()
   for recipe in recipes {
     entrant = parse(recipe)
-    if entrants.any(other => as_seen(other.name) == as_seen(entrant.name)) {
+    if entrants.any(other => is_same_name(other.name, entrant.name)) {
       fail RecipeError.name_taken(entrant.name)
     }
 

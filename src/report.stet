@@ -4,6 +4,7 @@ import ./lesson { Lesson }
 import ./teacher { Habit }
 import ./theory { in_words }
 import ./tournament { Standing, Triumph }
+import ./watch { Row }
 
 pub fn habits_table() -> Text {
   var rows = List<List<Text>>()
@@ -24,12 +25,36 @@ pub fn standings_table(standings: [Standing]) -> Text {
       standing.entrant.recipe(),
       "{years.size}/{standing.lessons.size}",
       if years.is_empty() { "-" } else { (F64(years.sum()) / F64(years.size)).to_fixed(1) },
-      if years.min() is some(quickest) { "{quickest}" } else { "-" },
+      year_or_dash(years.min()),
       stale_corrections(standing.lessons),
     ])
   }
 
   unicode.format_table(rows, [:right, :left, :left, :right, :right, :right, :right])
+}
+
+pub fn lessons_table(kept: [Row]) -> Text {
+  var rows: List<List<Text>> = [
+    ["Teacher", "Planet", "Pupil", "Understood", "Years", "Found", "Last theory"],
+  ]
+  for row in kept {
+    lesson = row.lesson
+    rows.push([
+      row.teacher.name,
+      "{row.planet}",
+      lesson.pupil.name,
+      year_or_dash(lesson.understood_year()),
+      year_or_dash(lesson.success_year()),
+      "{lesson.discoveries.size}",
+      lesson.last_theory()?.wording() else "-",
+    ])
+  }
+
+  unicode.format_table(rows, [:left, :right, :left, :right, :right, :right, :left])
+}
+
+fn year_or_dash(year: Int?) -> Text {
+  if year is some(known) { "{known}" } else { "-" }
 }
 
 // Of the corrections that arrived, how many the pupil already agreed with.
@@ -54,6 +79,6 @@ pub fn story(best: Triumph) -> Text {
     text.add("  Year {"{year}".pad_start(3)}  {theory.wording()}\n")
   }
 
-  found = in_words(lesson.discoveries.map(discovery => discovery.prime))
+  found = in_words(lesson.primes_found())
   text + "{pupil} sent back {found}, which Earth had never sent.\n"
 }

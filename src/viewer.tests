@@ -174,6 +174,13 @@ pub fn Cloth.captions(self) -> List<Text> {
   lines.map(caption => caption.join(" "))
 }
 
+// The lines of text below the last year. The roller, which ends up further down, has others.
+pub fn Cloth.hem(self) -> List<Text> {
+  @elements[..@roller()]
+    .filter(each => each.tag.name == "text" and @year_at(each.y) >= @years)
+    .map(each => each.words)
+}
+
 // A number in an element's style, such as the 750 in "animation-delay:750ms".
 fn Element.styled(self, property: Str, unit: Str) -> F64 {
   float(between(@get("style"), "{property}:", unit) else panic("it has no {property}"))

@@ -1,0 +1,45 @@
+// The part of a lesson that goes on its cloth. A failed lesson can drag on for centuries after the
+// last thing that's worth seeing.
+import ./lesson { Lesson, Year }
+
+// After its last news, a failed lesson is shown for a round trip and this many years more.
+const lingering_years = 10
+
+pub fn years(lesson: Lesson) -> [Year] {
+  claim result.size <= lesson.years.size and identical(result, lesson.years[..result.size])
+  claim result.size
+    == if lesson.has_succeeded() {
+      lesson.years.size
+    } else {
+      min(lesson.years.size, last_news(lesson) + 2 * lesson.sky.distance + 10 + 1)
+    }
+
+  // No prime found is left off, and no change of theory.
+  claim every discovery in lesson.discoveries { discovery.year < result.size }
+  claim every later in result.size..lesson.years.size {
+    result.last() is some(last) and lesson.years[later].theory == last.theory
+  }
+
+  if lesson.has_succeeded() { return lesson.years }
+
+  // Twice the distance may not fit in an Int.
+  last = last_news(lesson) + 2 * i128(lesson.sky.distance) + lingering_years
+  if last < lesson.years.size { lesson.years[..Int(last) + 1] } else { lesson.years }
+}
+
+// The last year in which the theory changed or a prime found reached Earth, or 0 if there's none.
+fn last_news(lesson: Lesson) -> Int {
+  claim result == 0 or 0 < result < lesson.years.size and has_news(lesson, result)
+  claim every later in result + 1..lesson.years.size { not has_news(lesson, later) }
+
+  for now in reverse 1..lesson.years.size {
+    if has_news(lesson, now) { return now }
+  }
+
+  0
+}
+
+fn has_news(lesson: Lesson, now: Int) -> Bool {
+  lesson.years[now].theory != lesson.years[now - 1].theory
+    or lesson.discoveries.any(discovery => discovery.year == now)
+}
