@@ -16,7 +16,7 @@ const program = "nine"
 type Count = Int where it >= 1, "must be at least 1", it <= u32.max_value(), "is too large"
 
 // Runs a tournament of radio teachers, who try to get the primes across to distant planets.
-// Prints the standings, and saves the quickest lesson as an animated SVG.
+// Prints the standings, and saves the quickest lesson, or one that you choose, as an animated SVG.
 data Options {
   distance: Distance = 5,  // light-years from Earth to each planet
   static: Percent = 15,    // the share of years in which static drowns the signal
@@ -46,7 +46,11 @@ fn run(options: Options, entrants: [Entrant], focus: Focus?) -> u8 {
   io.write_stdout("{heading(options)}\n\n{report.standings_table(standings)}")
 
   if focus is some(wanted) {
-    io.write_stdout("\n{report.lessons_table(watch.rows(standings, wanted))}")
+    kept = watch.rows(standings, wanted)
+    shown = watch.to_show(kept) else panic("every teacher has a lesson on every planet")
+    io.write_stdout("\n{report.lessons_table(kept)}\n{report.watched_story(shown)}")
+    save(cloth.svg(shown.teacher, shown.lesson), options)
+    return 0
   }
 
   best = tournament.quickest(standings) else return io.report(
@@ -55,10 +59,14 @@ fn run(options: Options, entrants: [Entrant], focus: Focus?) -> u8 {
   )
 
   io.write_stdout("\n{report.story(best)}")
-  path: Path = if options.out is some(file) { file.path() } else { "cloth.svg" }
-  io.save_or_print(path, add => add(cloth.svg(best.teacher, best.lesson)))
-  Log.line("The cloth is in {path}. Open it in a browser.")
+  save(cloth.svg(best.teacher, best.lesson), options)
   0
+}
+
+fn save(svg: Str, options: Options) {
+  path: Path = if options.out is some(file) { file.path() } else { "cloth.svg" }
+  io.save_or_print(path, add => add(svg))
+  Log.line("The cloth is in {path}. Open it in a browser.")
 }
 
 fn heading(options: Options) -> Text {

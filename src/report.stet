@@ -1,9 +1,10 @@
-// The standings, as text for a terminal.
+// The standings and the lessons, as text for a terminal.
 import unicode
-import ./lesson { Lesson }
+import ./excerpt
+import ./lesson { Lesson, in_years }
 import ./teacher { Habit }
 import ./theory { in_words }
-import ./tournament { Standing, Triumph }
+import ./tournament { Entrant, Standing, Triumph }
 import ./watch { Row }
 
 pub fn habits_table() -> Text {
@@ -70,15 +71,31 @@ fn stale_corrections(lessons: [Lesson]) -> Text {
   if heard == 0 { "-" } else { "{stale} of {heard}" }
 }
 
-// Tells how the pupil's theory changed, and what it found.
-pub fn story(best: Triumph) -> Text {
-  lesson = best.lesson
+pub fn story(best: Triumph) -> Text { "Quickest lesson: {tell(best.teacher, best.lesson)}" }
+
+pub fn watched_story(row: Row) -> Text { "Watching: {tell(row.teacher, row.lesson)}" }
+
+// Tells how the lesson ended, how the pupil's theory changed, and what it found.
+fn tell(teacher: Entrant, lesson: Lesson) -> Text {
   pupil = lesson.pupil.name
-  var text = "Quickest lesson: {best.teacher.name} taught {pupil} in {best.year} years.\n"
+  var text = match lesson.success_year() {
+    some(year) => "{teacher.name} taught {pupil} in {in_years(year)}.\n"
+    none => "{teacher.name} had not taught {pupil} after {in_years(lesson.last_year())}.\n"
+  }
+
   for (year, theory) in lesson.changes_of_mind() {
     text.add("  Year {"{year}".pad_start(3)}  {theory.wording()}\n")
   }
 
-  found = in_words(lesson.primes_found())
-  text + "{pupil} sent back {found}, which Earth had never sent.\n"
+  if lesson.discoveries.is_empty() {
+    text.add("{pupil} sent back no prime that counted.\n")
+  } else {
+    text.add("{pupil} sent back {in_words(lesson.primes_found())}, which Earth had never sent.\n")
+  }
+
+  if not lesson.has_succeeded() {
+    text.add("The cloth stops at year {excerpt.years(lesson).size - 1}.\n")
+  }
+
+  text
 }

@@ -58,3 +58,23 @@ pub fn rows(standings: [Standing], focus: Focus) -> List<Row> {
 
   kept
 }
+
+// The quickest lesson or, if all failed, the one with the most primes found. A tie goes to the
+// earlier row.
+pub fn to_show(kept: [Row]) -> Row? {
+  var best: Row? = none
+  for row in kept {
+    if best is some(leader) and not is_better(row.lesson, leader.lesson) { continue }
+    best = row
+  }
+
+  best
+}
+
+fn is_better(lesson: Lesson, other: Lesson) -> Bool {
+  if lesson.success_year() is some(year) and other.success_year() is some(other_year) {
+    return year < other_year
+  }
+
+  lesson.discoveries.size > other.discoveries.size
+}

@@ -31,6 +31,12 @@ check_cloth near.svg
 "$PROGRAM" -d 450 -s 40 -o far.svg > /dev/null
 check_cloth far.svg
 
+# A watched lesson has a cloth even if every lesson failed, however far away the planet is.
+for distance in 600 9223372036854775807; do
+  "$PROGRAM" -d $distance -t '<&>=warn' --watch '<&>' -o failed.svg > /dev/null
+  check_cloth failed.svg
+done
+
 "$PROGRAM" --help | grep -q -- --distance
 
 # Whatever it prints, it exits with 3 if that can't be written.
