@@ -7,8 +7,9 @@ import ./motifs { Dye, ink, short }
 import ./numbers { is_prime }
 import ./theory { Theory }
 
-// A year has one caption at most, and a change of mind comes first.
-type Caption = belief(Theory) | aside(Text)
+// A year has one caption at most, and a change of mind comes first. Only a prime found is
+// worth telling along with it.
+type Caption = belief(Theory, find: Text?) | aside(Text)
 
 fn captions(lesson: Lesson) -> Map<Int, Caption> {
   var found = Map<Int, Caption>()
@@ -16,8 +17,13 @@ fn captions(lesson: Lesson) -> Map<Int, Caption> {
     if aside(lesson, now) is some(words) { found[now] = :aside(words) }
   }
 
-  for (now, theory) in lesson.changes_of_mind() { found[now] = :belief(theory) }
+  for (now, theory) in lesson.changes_of_mind() { found[now] = :belief(theory, find(lesson, now)) }
   found
+}
+
+fn find(lesson: Lesson, now: Int) -> Text? {
+  discovery = try lesson.discoveries.first_where(each => each.year - lesson.sky.distance == now)
+  "{lesson.pupil.name} sends {discovery.prime}, a prime that nobody has told it."
 }
 
 fn aside(lesson: Lesson, now: Int) -> Text? {
@@ -25,11 +31,7 @@ fn aside(lesson: Lesson, now: Int) -> Text? {
   year = lesson.years[now]
   if now == 0 { return "{name} has heard nothing yet." }
 
-  distance = lesson.sky.distance
-  if lesson.discoveries.first_where(discovery => discovery.year - distance == now)
-      is some(discovery) {
-    return "{name} sends {discovery.prime}, a prime that nobody has told it."
-  }
+  if find(lesson, now) is some(words) { return words }
 
   if year.pupil_sent is some(answer) and lesson.years[now - 1].pupil_sent is none {
     number = answer.number()
@@ -62,11 +64,13 @@ pub fn draw(lesson: Lesson) -> List<Html> {
   var parts = List<Html>()
   for now, caption in captions(lesson) {
     words: Html = match caption {
-      :aside(text) => "<g font-style='italic' fill='#6f6757'>{paragraph(text, none)}</g>"
-      :belief(theory) => {
-        heading = "{lesson.pupil.name} believes in"
-        "<g fill='{ink}'>{paragraph(theory.wording(), heading)}</g>"
-      }
+      :aside(text) => aside_text(text)
+      :belief(theory, none) => belief_text(lesson, theory)
+
+      // A pupil who finds a prime believes in "the primes", so each of these takes two lines.
+      :belief(theory, some(text)) => """
+        <g transform="translate(0 {-line_height})">{belief_text(lesson, theory)}</g><g transform="translate(0 {line_height})">{aside_text(text)}</g>
+        """
     }
 
     parts.push("""
@@ -76,6 +80,14 @@ pub fn draw(lesson: Lesson) -> List<Html> {
   }
 
   parts
+}
+
+fn aside_text(text: Str) -> Html {
+  "<g font-style='italic' fill='#6f6757'>{paragraph(text, none)}</g>"
+}
+
+fn belief_text(lesson: Lesson, theory: Theory) -> Html {
+  "<g fill='{ink}'>{paragraph(theory.wording(), "{lesson.pupil.name} believes in")}</g>"
 }
 
 // Lines of text that are centered on y = 0. A long text gets smaller, so as to stay in its year.

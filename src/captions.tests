@@ -5,7 +5,7 @@ test "in every year, the latest belief in the captions is the pupil's" {
   found = captions(lesson)
   var shown: Theory? = none
   for now, year in lesson.years {
-    if found.get(now) is some(:belief(theory)) { shown = theory }
+    if found.get(now) is some(:belief(theory, _)) { shown = theory }
     expect shown == year.theory
   }
 }

@@ -180,15 +180,18 @@ fn caption_for(lesson: Lesson, now: Int) -> Text {
   if now == 0 { return "{name} has heard nothing yet." }
   year = lesson.years[now]
   before = lesson.years[now - 1]
+  var news = List<Text>()
   if year.theory is some(theory) and year.theory != before.theory {
-    return "{name} believes in {theory.wording()}"
+    news.push("{name} believes in {theory.wording()}")
   }
 
-  if year.pupil_sent is some(:example(number)) {
-    if lesson.discoveries.any(each => each.prime == number) {
-      return "{name} sends {number}, a prime that nobody has told it."
-    }
+  if year.pupil_sent is some(:example(number))
+      and lesson.discoveries.any(each => each.prime == number) {
+    news.push("{name} sends {number}, a prime that nobody has told it.")
+  }
 
+  if not news.is_empty() { return news.join(" ") }
+  if year.pupil_sent is some(:example(number)) {
     if lesson.years[..now].all(earlier => earlier.pupil_sent is none) {
       return name
         + if is_prime(number) { " ventures {number}." } else { ", delighted, answers {number}." }
@@ -209,6 +212,18 @@ fn caption_for(lesson: Lesson, now: Int) -> Text {
 test "each caption stands beside the year that it tells of" {
   shown = each_sample()
   for now, caption in shown.cloth().captions() { expect caption == caption_for(shown.lesson, now) }
+}
+
+test "every change of theory and every prime found has a caption" {
+  shown = each_sample()
+  captions = shown.cloth().captions()
+  for (year, theory) in shown.lesson.changes_of_mind() {
+    expect captions[year].contains(theory.wording())
+  }
+
+  for discovery in shown.lesson.discoveries {
+    expect captions[discovery.year - shown.lesson.sky.distance].contains("sends {discovery.prime},")
+  }
 }
 
 test "the roller's banner changes just as it passes the signal that changed the pupil's mind" {

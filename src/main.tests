@@ -2,6 +2,7 @@
 import server/scenarios { CommandResult, read_file, run_command, write_file }
 import ./lesson { teach }
 import ./tournament { Triumph }
+import ./viewer { Cloth }
 
 fn with_tool(scene: fn()) { scenarios.run(main, autostart: false, scene) }
 
@@ -134,6 +135,14 @@ test "the saved cloth and the story are those of the quickest lesson for these o
       run_command("-d {distance} -s {static} --seed {seed} --pupils 3 --years 90 -t Sage=leap+warn")
     expect outcome.exit_code == 0 and outcome.stdout.ends_with(report.story(expected))
     expect read_file("cloth.svg") == cloth.svg(expected.teacher, expected.lesson)
+  })
+}
+
+test "the usual cloth captions 173, and the theory that came in the same year" with scenarios {
+  with_tool(() => {
+    expect run_command("").exit_code == 0
+    expect Cloth(try read_file("cloth.svg")).captions()[33]
+      == "Palix believes in the primes Palix sends 173, a prime that nobody has told it."
   })
 }
 
