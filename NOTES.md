@@ -48,6 +48,7 @@
 - A year takes 1.5 seconds to print, unless the cloth would then take over two minutes, in which case
   it's printed faster. The roller stays in view in a 900-pixel window.
 - A year has one caption, and a change of theory comes first, but a prime found is always captioned too.
-- The cloth has a key to its colors and shapes. A block looks tiled, however large its number.
+- The cloth has a key to its colors and shapes.
+- A block that would have over 23 tiles along a side is drawn with 8 columns, and 8 rows at most.
 - The cloth replaces any file of that name. If no lesson succeeds and none is watched, an older cloth
   is left alone.

@@ -174,6 +174,15 @@ test "the indigo cracks once for each year of static, whether or not a signal wa
   }
 }
 
+fn squarest_rows(tiles: Int) -> Int {
+  var rows = 1
+  for divisor in 2..=tiles.isqrt() {
+    if tiles % divisor == 0 { rows = divisor }
+  }
+
+  rows
+}
+
 // The caption that this year should have, from nothing that happens to the pupil later.
 fn caption_for(lesson: Lesson, now: Int) -> Text {
   name = lesson.pupil.name
@@ -200,11 +209,7 @@ fn caption_for(lesson: Lesson, now: Int) -> Text {
 
   if year.pupil_heard is :static { return "Only static." }
   :clear(:correction(number)) = year.pupil_heard else return ""
-  var rows = 1
-  for divisor in 2..=number.isqrt() {
-    if number % divisor == 0 { rows = divisor }
-  }
-
+  rows = squarest_rows(number)
   remark = if before.theory?.includes(number) == false { "It knew that by now." } else { "Oh." }
   "It hears that {number} is {rows} × {number / rows}. {remark}"
 }
@@ -262,10 +267,26 @@ test "nothing shows before the roller reaches it, and each stamp opens as the ro
   }
 }
 
-test "a motif has as many petals and rays, or as many tiles, as its number says" {
+test "a motif has as many petals and rays, or tiles, as its number says, unless tiles would blur" {
   figures = each_sample().cloth().counted_figures()
   expect figures.size >= 16
-  for (figure, count) in figures { expect count == figure.number }
+  for (figure, count) in figures {
+    spare = if is_prime(figure.number) { 1 } else { 0 }
+    rows = squarest_rows(figure.number - spare)
+    would_blur = not figure.is_rosette and (figure.number - spare) / rows > 23
+    expect count == if would_blur { min(rows, 8) * 8 + spare } else { figure.number }
+  }
+}
+
+test "every block's tiles are wide enough to see, even in a storm's long lesson" {
+  cloth = sample(8, static: 85).cloth()
+  widths = cloth.tile_widths()
+  expect widths.has(9409)
+  for stamp in cloth.stamps() {
+    if not stamp.figure.is_rosette {
+      expect (try widths.get(stamp.figure.number)) * stamp.scale >= 1.5
+    }
+  }
 }
 
 test "the head names the lesson, and the hem has the primes that the pupil found" {

@@ -4,8 +4,9 @@ import markup
 import math { tau }
 import ./numbers { is_prime }
 
-// A rosette has as many petals as its number, and a block has as many tiles. A pupil who is wrong
-// makes rosettes of numbers that aren't prime, and blocks with a tile left over.
+// A rosette has as many petals as its number, and a block has as many tiles, if they can be seen.
+// A pupil who is wrong makes rosettes of numbers that aren't prime, and blocks with a tile left
+// over.
 pub type Motif = rosette(Int) | block(Int)
 
 pub fn Motif.of(number: Int) -> Motif {
@@ -146,9 +147,19 @@ pub fn grid(number: Int) -> Grid {
   Grid { rows, columns: tiles / rows, left_over }
 }
 
-// Each row of tiles is one dashed line, which keeps a large number's drawing small.
+// With more tiles than this along a side, their colors blur into one.
+const finest_side = 23
+const coarse_side = 8
+
+// The tiles that are drawn for a grid. If it's too fine to be seen, each stands for several.
+fn Grid.visible(self) -> Grid {
+  if @columns <= finest_side { return self }
+  Grid { ..self, rows: min(@rows, coarse_side), columns: coarse_side }
+}
+
+// Each row of tiles is one dashed line, which keeps the drawing small.
 fn block(number: Int) -> Html {
-  Grid { rows, columns, left_over } = grid(number)
+  Grid { rows, columns, left_over } = grid(number).visible()
   width = if left_over > 0 { 62.0 } else { 76.0 }
   height = width * max(F64(rows) / F64(columns), 0.66)
   across = width / F64(columns)

@@ -237,23 +237,32 @@ pub fn Cloth.starts_hidden(self) -> Bool {
     and left + float(sheet.get("width")) >= page.x + float(page.get("width"))
 }
 
-// Each motif that's defined, with the petals and rays, or the tiles, that it's drawn with.
-pub fn Cloth.counted_figures(self) -> List<(Figure, Int)> {
-  var found = List<(Figure, Int)>()
+// The parts of each motif that's defined.
+fn Cloth.motifs(self) -> List<[Element]> {
+  var found = List<[Element]>()
   for index, element in @elements {
-    if element.tag.name != "g" or element.tag.get("id") is none { continue }
-    parts = @inside(index)
-    shape = figure(parts)
-    found.push((shape, if shape.is_rosette { petals(parts) } else { tiles(parts) }))
+    if element.tag.name == "g" and element.tag.get("id") is not none { found.push(@inside(index)) }
   }
 
   found
 }
 
+// Each motif that's defined, with the petals and rays, or the tiles, that it's drawn with.
+pub fn Cloth.counted_figures(self) -> List<(Figure, Int)> {
+  @motifs().map(parts => {
+    shape = figure(parts)
+    (shape, if shape.is_rosette { petals(parts) } else { tiles(parts) })
+  })
+}
+
+// How far apart a dashed line's dashes are.
+fn Element.pitch(self) -> F64 {
+  @get("stroke-dasharray").words().map(word => float(word)).sum()
+}
+
 // How many dashes a dashed line of this length has.
 fn Element.dashes(self, length: F64) -> Int {
-  pitch = @get("stroke-dasharray").words().map(word => float(word))
-  (length / (pitch[0] + pitch[1])).round().to_int() else panic("it has no dashes")
+  (length / @pitch()).round().to_int() else panic("it has no dashes")
 }
 
 fn petals(parts: [Element]) -> Int {
@@ -278,4 +287,16 @@ fn tiles(parts: [Element]) -> Int {
   })
 
   laid + paths.count(path => path.get("d").ends_with("Z"))
+}
+
+// How far apart the tiles are in each number's block, before it's scaled.
+pub fn Cloth.tile_widths(self) -> Map<Int, F64> {
+  var found = Map<Int, F64>()
+  for parts in @motifs() {
+    if figure(parts).is_rosette { continue }
+    row = parts.first_where(part => part.tag.name == "path") else panic("it has no tiles")
+    found[figure(parts).number] = row.pitch()
+  }
+
+  found
 }
