@@ -6,6 +6,7 @@ import ./excerpt
 import ./layout { cloth_edge, middle_of, pattern_edge, sky_edge, year_height }
 import ./lesson { Lesson, discoveries_needed, in_years }
 import ./motifs { Dye, Motif, Stamps, ink, legend, paper, wax }
+import ./pace { Pace }
 import ./pattern
 import ./press
 import ./theory { in_words }
@@ -22,12 +23,13 @@ pub fn svg(teacher: Entrant, lesson: Lesson) -> Text {
   years = excerpt.years(lesson).size
   length = years * year_height
   page_height = margin + head_height + length + hem_height + margin
-  halves = pattern.draw(lesson, edit stamps)
-  sky = crossings.draw(lesson, edit stamps)
+  pace = Pace(length + hem_height + 2 * margin)
+  halves = pattern.draw(lesson, pace, edit stamps)
+  sky = crossings.draw(lesson, pace, edit stamps)
   ends: Html = "{head(teacher, lesson, edit stamps)}<g transform='translate(0 {length})'>{hem(lesson, edit stamps)}</g>"
   teaches = if lesson.has_succeeded() { "teaches" } else { "fails to teach" }
   page: Html = """
-    <svg xmlns="http://www.w3.org/2000/svg" width="{page_width}" height="{page_height}" viewBox="0 0 {page_width} {page_height}" font-family="Georgia, 'Liberation Serif', serif">
+    <svg xmlns="http://www.w3.org/2000/svg" width="{page_width}" height="{page_height}" viewBox="0 0 {page_width} {page_height}" font-family="Georgia, 'Liberation Serif', serif" style="--share:{pace.share()}">
     <title>Nine Is Not Prime: {teacher.name} {teaches} {lesson.pupil.name}</title>
     {press.style}<defs>
     <clipPath id="sky"><rect x="{-sky_edge}" width="{2 * sky_edge}" height="{length}"/></clipPath>
@@ -42,7 +44,7 @@ pub fn svg(teacher: Entrant, lesson: Lesson) -> Text {
     {selvedges(years)}
     {ends}
     {captions.draw(lesson)}
-    {press.roller(lesson, length + hem_height + 2 * margin)}
+    {press.roller(lesson, pace)}
     </g>
     </svg>
 

@@ -262,8 +262,28 @@ test "nothing shows before the roller reaches it, and each stamp opens as the ro
     "roll \{ from \{ transform: translateY(0) } to \{ transform: translateY(var(--bottom)) } }",
     ".banner \{ animation-name: show }",
     "show \{ from, to \{ opacity: 1 } }",
+    ".opens \{ animation: open calc(2.8s * var(--share)) ",
+    ".settles \{ animation: settle calc(2s * var(--share)) ",
   ] {
     expect style.words.contains(rule)
+  }
+}
+
+// A cloth of this many years. Its planet is too far away for any of them to be left off.
+fn cloth_of(years: Int) -> Cloth {
+  cloth = attempt(1, years / 2, 0, "plod", years - 1).cloth()
+  expect cloth.years == years
+  cloth
+}
+
+test "no cloth takes over two minutes, and a shorter one keeps its pace" {
+  // With its hem, a cloth of 76 years is the longest that fits.
+  cloth = cloth_of(each(2, 41, 76, 77, 300))
+  expect cloth.playing_ms() <= 120_000.0
+  if cloth.years <= 76 {
+    expect cloth.ms_per_year().round() == 1500.0
+  } else {
+    expect cloth.playing_ms() == 120_000.0
   }
 }
 

@@ -7,6 +7,7 @@ import ./excerpt
 import ./layout { middle_of, sky_edge, year_height }
 import ./lesson { Lesson }
 import ./motifs { Dye, Motif, Stamps, ink, short, wax }
+import ./pace { Pace }
 import ./press
 import ./radio { Direction, Signal }
 
@@ -71,7 +72,7 @@ fn Crossing.dye(self) -> Dye {
 }
 
 // Ribbons and cracks that run past the end of the cloth are left for the caller to trim.
-pub fn draw(lesson: Lesson, edit stamps: Stamps) -> Html {
+pub fn draw(lesson: Lesson, pace: Pace, edit stamps: Stamps) -> Html {
   var rng = random.new(lesson.sky.seed)
   var cracks = List<Html>(), ribbons = List<Html>(), beads = List<Html>()
   end = F64(excerpt.years(lesson).size * year_height)
@@ -90,7 +91,7 @@ pub fn draw(lesson: Lesson, edit stamps: Stamps) -> Html {
       at = crossing.point(share)
       if share < crossing.reach() and at.y < end {
         y = at.y.to_int() else panic("it's on the cloth")
-        stamp = press.animate(stamps.print(motif, crossing.dye(), size), motif, y - size / 2)
+        stamp = press.animate(stamps.print(motif, crossing.dye(), size), motif, y - size / 2, pace)
         beads.push(bead(at, if crossing.is_discovery { with_halo(stamp, size) } else { stamp }))
       }
     }

@@ -24,6 +24,6 @@ test "the ribbons that are marked as discoveries carry them" {
 
 test "only static crackles the indigo" {
   var stamps = Stamps()
-  expect not draw(sample(1, static: 0).lesson, edit stamps).text().contains("crackle")
-  expect draw(sample(1, static: 30).lesson, edit stamps).text().contains("crackle")
+  expect not draw(sample(1, static: 0).lesson, Pace(5000), edit stamps).text().contains("crackle")
+  expect draw(sample(1, static: 30).lesson, Pace(5000), edit stamps).text().contains("crackle")
 }

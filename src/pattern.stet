@@ -6,6 +6,7 @@ import ./layout { middle_of, pattern_edge, sky_edge, year_height }
 import ./lesson { Lesson }
 import ./motifs { Dye, Motif, Stamps, ink, wax }
 import ./numbers { is_prime }
+import ./pace { Pace }
 import ./press
 import ./theory { Theory }
 
@@ -78,14 +79,14 @@ fn pupil_look(square: Square, year: Int, theory: Theory) -> Look {
   Look { motif, dye: :orchid, ground: "#5d1a78" }
 }
 
-pub fn draw(lesson: Lesson, edit stamps: Stamps) -> List<Html> {
+pub fn draw(lesson: Lesson, pace: Pace, edit stamps: Stamps) -> List<Html> {
   var parts = List<Html>()
   for now, year in excerpt.years(lesson) {
     if year.theory is none { parts.push(undyed(now)) }
     for square in squares(now) {
-      parts.push(print(square, -square.x, our_look(square, now), edit stamps))
+      parts.push(print(square, -square.x, our_look(square, now), pace, edit stamps))
       if year.theory is some(theory) {
-        parts.push(print(square, square.x, pupil_look(square, now, theory), edit stamps))
+        parts.push(print(square, square.x, pupil_look(square, now, theory), pace, edit stamps))
       }
     }
   }
@@ -93,10 +94,13 @@ pub fn draw(lesson: Lesson, edit stamps: Stamps) -> List<Html> {
   parts
 }
 
-fn print(square: Square, x: Int, look: Look, edit stamps: Stamps) -> Html {
+fn print(square: Square, x: Int, look: Look, pace: Pace, edit stamps: Stamps) -> Html {
   half = square.size / 2
   var stamp = stamps.print(look.motif, look.dye, square.size * 9 / 10)
-  if square.size > small { stamp = press.animate(stamp, look.motif, square.y - half) }
+  if square.size > small {
+    stamp = press.animate(stamp, look.motif, square.y - half, pace)
+  }
+
   """
     <g transform="translate({x} {square.y})"><rect x="{-half}" y="{-half}" width="{square.size}" height="{square.size}" fill="{look.ground}" stroke="{ink}"/>{stamp}</g>
 

@@ -2,8 +2,8 @@
 @media not (prefers-reduced-motion: reduce) {
   .roller { animation: roll linear }
   .banner { animation-name: show }
-  .opens { animation: open 2.8s ease-in-out }
-  .settles { animation: settle 2s ease-in }
+  .opens { animation: open calc(2.8s * var(--share)) ease-in-out }
+  .settles { animation: settle calc(2s * var(--share)) ease-in }
 }
 @keyframes roll { from { transform: translateY(0) } to { transform: translateY(var(--bottom)) } }
 @keyframes show { from, to { opacity: 1 } }

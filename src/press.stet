@@ -2,25 +2,21 @@
 // draws down at a steady pace. A viewer that doesn't animate shows the finished cloth.
 import markup
 import ./excerpt
-import ./layout { cloth_edge, middle_of, year_height }
+import ./layout { cloth_edge, middle_of }
 import ./lesson { Lesson }
 import ./motifs { Dye, Motif, ink, legend, paper, wax }
-
-const ms_per_year = 1500
-
-// When the roller reaches this height.
-fn ms_at(y: Int) -> Int { y * ms_per_year / year_height }
+import ./pace { Pace }
 
 pub const style: Html = embed "press.html"
 
 // Makes a rosette open, or a block settle, as the roller passes its top edge.
-pub fn animate(stamp: Html, motif: Motif, top: Int) -> Html {
+pub fn animate(stamp: Html, motif: Motif, top: Int, pace: Pace) -> Html {
   class: Literal = match motif {
     :rosette(_) => "opens"
     :block(_) => "settles"
   }
 
-  "<g class='{class}' style='animation-delay:{ms_at(top)}ms'>{stamp}</g>"
+  "<g class='{class}' style='animation-delay:{pace.ms_at(top)}ms'>{stamp}</g>"
 }
 
 // What the roller's banner says from one year until another. It changes in the middle of a year,
@@ -40,15 +36,22 @@ fn banners(lesson: Lesson) -> List<Banner> {
   found
 }
 
-// The roller starts at the top of year 0, and leaves the page at `bottom`.
-pub fn roller(lesson: Lesson, bottom: Int) -> Html {
-  lines: List<Html> = banners(lesson).map(banner => """
-    <g class="banner" opacity="0" style="animation-delay:{ms_at(middle_of(banner.from))}ms;animation-duration:{(banner.until - banner.from) * ms_per_year}ms">{legend(banner.words, 0, 72, 24, 900)}</g>
+fn Banner.draw(self, pace: Pace) -> Html {
+  start = pace.ms_at(middle_of(@from))
+  end = pace.ms_at(middle_of(@until))
+  """
+    <g class="banner" opacity="0" style="animation-delay:{start}ms;animation-duration:{end - start}ms">{legend(@words, 0, 72, 24, 900)}</g>
 
-    """)
+    """
+}
+
+// The roller starts at the top of year 0, and ends just off the page.
+pub fn roller(lesson: Lesson, pace: Pace) -> Html {
+  lines = banners(lesson).map(banner => banner.draw(pace))
+  bottom = pace.length
   edge = cloth_edge
   """
-    <g class="roller" transform="translate(0 {bottom})" style="--bottom:{bottom}px;animation-duration:{ms_at(bottom)}ms">
+    <g class="roller" transform="translate(0 {bottom})" style="--bottom:{bottom}px;animation-duration:{pace.printing_ms}ms">
     <rect x="{-2 * edge}" width="{4 * edge}" height="{bottom}" fill="{paper}"/>
     <rect x="{-edge}" width="{2 * edge}" height="100" fill="{wax}" stroke="#cdbb90"/>
     <path d="M{-edge} 106h{2 * edge}" stroke="#dccca2" stroke-width="12" stroke-dasharray="1.5 3"/>

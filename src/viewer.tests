@@ -197,6 +197,28 @@ fn Cloth.roller_at(self, ms: F64) -> F64 {
   start + roller.styled("--bottom", "px") * ms / roller.styled("animation-duration", "ms")
 }
 
+// How long the roller takes to pass a year.
+pub fn Cloth.ms_per_year(self) -> F64 { @year_height / (@roller_at(1.0) - @roller_at(0.0)) }
+
+// When the last thing stops moving.
+pub fn Cloth.playing_ms(self) -> F64 {
+  share = @elements[0].styled("--share", ";")
+  var latest = 0.0
+  for each in @elements {
+    ends = match each.get("class") {
+      "roller" => each.styled("animation-duration", "ms")
+      "opens" => each.styled("animation-delay", "ms") + 2800.0 * share
+      "settles" => each.styled("animation-delay", "ms") + 2000.0 * share
+      "" | "crackle" => continue
+      else => each.styled("animation-delay", "ms") + each.styled("animation-duration", "ms")
+    }
+
+    latest = max(latest, ends)
+  }
+
+  latest
+}
+
 // What the roller says, and where it is when those words appear and disappear.
 pub data Banner { words: Text, from: F64, until: F64 }
 
