@@ -46,7 +46,9 @@
   (0 if none), plus twice the distance, plus 10, or through `--years` if that's sooner. Its hem says
   that it failed, after how many years, and what the pupil believed at the end.
 - A year takes 1.5 seconds to print, unless the cloth would then take over two minutes, in which case
-  it's printed faster. The roller stays in view in a 900-pixel window.
+  it's printed in 114 seconds. The roller stays in view in a 900-pixel window.
+- After the printing, the view rests on the hem and goes back to the head. That takes 6 seconds, or
+  what's left of the two minutes. Until then, the page can't be scrolled down.
 - A year has one caption, and a change of theory comes first, but a prime found is always captioned too.
 - The cloth has a key to its colors and shapes.
 - A block that would have over 23 tiles along a side is drawn with 8 columns, and 8 rows at most.

@@ -27,16 +27,7 @@ pub fn svg(teacher: Entrant, lesson: Lesson) -> Text {
   halves = pattern.draw(lesson, pace, edit stamps)
   sky = crossings.draw(lesson, pace, edit stamps)
   ends: Html = "{head(teacher, lesson, edit stamps)}<g transform='translate(0 {length})'>{hem(lesson, edit stamps)}</g>"
-  teaches = if lesson.has_succeeded() { "teaches" } else { "fails to teach" }
-  page: Html = """
-    <svg xmlns="http://www.w3.org/2000/svg" width="{page_width}" height="{page_height}" viewBox="0 0 {page_width} {page_height}" font-family="Georgia, 'Liberation Serif', serif" style="--share:{pace.share()}">
-    <title>Nine Is Not Prime: {teacher.name} {teaches} {lesson.pupil.name}</title>
-    {press.style}<defs>
-    <clipPath id="sky"><rect x="{-sky_edge}" width="{2 * sky_edge}" height="{length}"/></clipPath>
-    {textures()}
-    {pattern.textures()}
-    {stamps.definitions()}</defs>
-    <rect width="{page_width}" height="{page_height}" fill="{paper}"/>
+  cloth: Html = """
     <g transform="translate({margin + cloth_edge} {margin + head_height})">
     <g clip-path="url(#sky)">{indigo_ground(sky_edge, 0, length)}
     {sky}</g>
@@ -46,6 +37,21 @@ pub fn svg(teacher: Entrant, lesson: Lesson) -> Text {
     {captions.draw(lesson)}
     {press.roller(lesson, pace)}
     </g>
+    """
+  teaches = if lesson.has_succeeded() { "teaches" } else { "fails to teach" }
+
+  // While it plays, the page is cut to the window's height. Otherwise, somebody who had scrolled
+  // down and then reloaded it would be left looking at blank paper.
+  page: Html = """
+    <svg xmlns="http://www.w3.org/2000/svg" width="{page_width}" height="{page_height}" viewBox="0 0 {page_width} {page_height}" preserveAspectRatio="xMinYMin slice" font-family="Georgia, 'Liberation Serif', serif" class="page" style="--share:{pace.share()};animation-duration:{pace.end_ms()}ms">
+    <title>Nine Is Not Prime: {teacher.name} {teaches} {lesson.pupil.name}</title>
+    {press.style}<defs>
+    <clipPath id="sky"><rect x="{-sky_edge}" width="{2 * sky_edge}" height="{length}"/></clipPath>
+    {textures()}
+    {pattern.textures()}
+    {stamps.definitions()}</defs>
+    <rect width="{page_width}" height="{page_height}" fill="{paper}"/>
+    {press.follow(cloth, margin + head_height, pace)}
     </svg>
 
     """

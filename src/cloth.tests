@@ -260,6 +260,12 @@ test "nothing shows before the roller reaches it, and each stamp opens as the ro
   for rule in [
     ".roller \{ animation: roll linear }",
     "roll \{ from \{ transform: translateY(0) } to \{ transform: translateY(var(--bottom)) } }",
+    ".page \{ animation-name: fit }",
+    "fit \{ from, to \{ max-height: 100vh } }",
+    ".feed \{ animation: feed linear }",
+    "feed \{ to \{ transform: translateY(var(--fed)) } }",
+    ".rewind \{ animation: rewind ease-in-out }",
+    "rewind \{ from, 75% \{ transform: translateY(var(--fed)) } }",
     ".banner \{ animation-name: show }",
     "show \{ from, to \{ opacity: 1 } }",
     ".opens \{ animation: open calc(2.8s * var(--share)) ",
@@ -285,6 +291,23 @@ test "no cloth takes over two minutes, and a shorter one keeps its pace" {
   } else {
     expect cloth.playing_ms() == 120_000.0
   }
+}
+
+test "the roller and its banner stay in a 900-pixel window, below what has just been printed" {
+  cloth = cloth_of(each(2, 5, 41, 76, 300))
+  for step in 0..=100 {
+    expect 150.0 < cloth.roller_in_window(cloth.printing_ms() * F64(step) / 100.0) < 650.0
+  }
+}
+
+test "the view rests on the hem, and the finished cloth is left whole" {
+  cloth = cloth_of(each(41, 300))
+  rewind = try cloth.elements.first_where(each => each.get("class") == "rewind")
+  expect rewind.get("style") == "animation-delay:{cloth.printing_ms()}ms;animation-duration:6000ms"
+
+  // No animation repeats, or leaves anything moved or cropped once it's over.
+  style = try cloth.elements.first_where(each => each.tag.name == "style")
+  for word in ["forwards", "both", "infinite"] { expect not style.words.contains(word) }
 }
 
 test "a motif has as many petals and rays, or tiles, as its number says, unless tiles would blur" {

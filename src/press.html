@@ -1,11 +1,17 @@
 <style>
 @media not (prefers-reduced-motion: reduce) {
   .roller { animation: roll linear }
+  .page { animation-name: fit }
+  .feed { animation: feed linear }
+  .rewind { animation: rewind ease-in-out }
   .banner { animation-name: show }
   .opens { animation: open calc(2.8s * var(--share)) ease-in-out }
   .settles { animation: settle calc(2s * var(--share)) ease-in }
 }
 @keyframes roll { from { transform: translateY(0) } to { transform: translateY(var(--bottom)) } }
+@keyframes fit { from, to { max-height: 100vh } }
+@keyframes feed { to { transform: translateY(var(--fed)) } }
+@keyframes rewind { from, 75% { transform: translateY(var(--fed)) } }
 @keyframes show { from, to { opacity: 1 } }
 @keyframes open { from, 25% { transform: scale(0.25) rotate(-150deg) } }
 @keyframes settle { from, 50% { transform: scale(0.6) } }

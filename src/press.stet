@@ -62,3 +62,21 @@ pub fn roller(lesson: Lesson, pace: Pace) -> Html {
     <g fill="{Dye.woad.main}" font-style="italic">{lines}</g></g>
     """
 }
+
+// How far down the window the roller comes. With its banner, it then fits a window of 900 pixels,
+// even if the browser's toolbars take some of them.
+const eye_level = 620
+
+// Feeds the cloth upward from when the roller reaches eye level, so that the roller stays there.
+// It ends where it began, since a reader can't scroll to what's above the page. The roller starts
+// at `start`, from the top of the page.
+pub fn follow(cloth: Html, start: Int, pace: Pace) -> Html {
+  lead = eye_level - start
+  if pace.length <= lead { return cloth }
+  from = pace.ms_at(lead)
+  until = pace.printing_ms
+  """
+    <g class="feed" style="--fed:{lead - pace.length}px;animation-delay:{from}ms;animation-duration:{until - from}ms"><g class="rewind" style="animation-delay:{until}ms;animation-duration:{pace.end_ms() - until}ms">
+    {cloth}</g></g>
+    """
+}

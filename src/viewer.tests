@@ -197,6 +197,17 @@ fn Cloth.roller_at(self, ms: F64) -> F64 {
   start + roller.styled("--bottom", "px") * ms / roller.styled("animation-duration", "ms")
 }
 
+pub fn Cloth.printing_ms(self) -> F64 { @elements[@roller()].styled("animation-duration", "ms") }
+
+// How far down the window the roller is while it prints, if nobody scrolls.
+pub fn Cloth.roller_in_window(self, ms: F64) -> F64 {
+  at = @elements.find_where(each => each.get("class") == "feed") else return @roller_at(ms)
+  feed = @elements[at]
+  expect at < @roller() < feed.end
+  done = (ms - feed.styled("animation-delay", "ms")) / feed.styled("animation-duration", "ms")
+  @roller_at(ms) + if 0.0 <= done <= 1.0 { done * feed.styled("--fed", "px") } else { 0.0 }
+}
+
 // How long the roller takes to pass a year.
 pub fn Cloth.ms_per_year(self) -> F64 { @year_height / (@roller_at(1.0) - @roller_at(0.0)) }
 
@@ -206,7 +217,7 @@ pub fn Cloth.playing_ms(self) -> F64 {
   var latest = 0.0
   for each in @elements {
     ends = match each.get("class") {
-      "roller" => each.styled("animation-duration", "ms")
+      "page" | "roller" => each.styled("animation-duration", "ms")
       "opens" => each.styled("animation-delay", "ms") + 2800.0 * share
       "settles" => each.styled("animation-delay", "ms") + 2000.0 * share
       "" | "crackle" => continue
