@@ -50,7 +50,7 @@
 - After the printing, the view rests on the hem and goes back to the head. That takes 6 seconds, or
   what's left of the two minutes. Until then, the page can't be scrolled down.
 - A year has one caption, and a change of theory comes first, but a prime found is always captioned too.
-- The cloth has a key to its colors and shapes.
+- The key to the colors and shapes is at the cloth's head, above the title.
 - A block that would have over 23 tiles along a side is drawn with 8 columns, and 8 rows at most.
 - The cloth replaces any file of that name. If no lesson succeeds and none is watched, an older cloth
   is left alone.

@@ -3,6 +3,7 @@ import markup
 import ./captions
 import ./crossings
 import ./excerpt
+import ./key
 import ./layout { cloth_edge, middle_of, pattern_edge, sky_edge, year_height }
 import ./lesson { Lesson, discoveries_needed, in_years }
 import ./motifs { Dye, Motif, Stamps, ink, legend, paper, wax }
@@ -14,7 +15,8 @@ import ./tournament { Entrant }
 
 const page_width = 1290
 const margin = 24
-const head_height = 150
+const title_height = 150
+const head_height = key.height + title_height
 const hem_height = 230
 const indigo = "#1b2a6b"
 
@@ -77,14 +79,15 @@ fn teeth(top: Int) -> Html {
     """
 }
 
-// The title is printed between a nine and a seven, and each side is labeled.
+// Below the key, the title is printed between a nine and a seven, and each side is labeled.
 fn head(teacher: Entrant, lesson: Lesson, edit stamps: Stamps) -> Html {
   sky = lesson.sky
   side = (sky_edge + pattern_edge) / 2
   distance = sky.distance.with_noun("light-year", "light-years")
   taught = if lesson.has_succeeded() { "taught" } else { "attempted" }
   """
-    {indigo_ground(pattern_edge, -head_height, head_height)}{teeth(-head_height)}{teeth(-16)}
+    {indigo_ground(pattern_edge, -head_height, head_height)}{teeth(-title_height)}{teeth(-16)}
+    <g transform="translate(0 {-head_height})">{key.draw(edit stamps)}</g>
     <g transform="translate({-side} -88)">{stamps.print(:rosette(7), :marigold, 76)}</g>
     <g transform="translate({side} -88)">{stamps.print(:block(9), :lagoon, 76)}</g>
     <g fill="{wax}"><g font-weight="bold">{legend("NINE IS NOT PRIME", 0, -78, 46, 520)}

@@ -332,6 +332,26 @@ test "every block's tiles are wide enough to see, even in a storm's long lesson"
   }
 }
 
+test "the key gives the meaning of each shape, and of each ribbon's color" {
+  cloth = each_sample().cloth()
+  entries = cloth.key()
+  expected: List<(Text, List<Text>, Figure?)> = [
+    ("a prime", ["#f6b21b"], Figure { number: 7, is_rosette: true }),
+    ("not a prime", ["#16a596"], Figure { number: 9, is_rosette: false }),
+    ("the pupil's mistake", [purple, "#f58ac0"], Figure { number: 9, is_rosette: true }),
+    ("no theory yet", ["#fbeecb"], none),
+    ("static", ["#dfe7fb"], none),
+    ("a prime from Earth", ["#f6b21b", "#ec6a1a"], none),
+    ("a correction", ["#c8252c"], none),
+    ("the pupil's answer", ["#16a596", "#a5c93a"], none),
+    ("a prime found", ["#fbeecb"], none),
+  ]
+  expect entries.map(entry => (entry.meaning, entry.colors, entry.figure)) == expected
+  for ribbon in cloth.indigo().ribbons {
+    expect entries.any(entry => entry.figure is none and entry.colors.has(ribbon.color))
+  }
+}
+
 test "the head names the lesson, and the hem has the primes that the pupil found" {
   shown = each_triumph()
   lesson = shown.lesson

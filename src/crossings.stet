@@ -108,11 +108,17 @@ fn with_halo(stamp: Html, size: Int) -> Html {
 
 fn ribbon(crossing: Crossing, width: F64) -> Html {
   path = "M{crossing.point(0.0).text()}L{crossing.point(crossing.reach()).text()}"
+  ribbon_along(path, crossing.dye(), width)
+}
+
+pub fn ribbon_along(path: Str, dye: Dye, width: F64) -> Html {
   """
-    <path d="{path}" stroke="{ink}" stroke-width="{short(width * 1.4)}"/><path d="{path}" stroke="{crossing.dye().main}" stroke-width="{short(width)}"/><path d="{path}" stroke="{ink}" stroke-width="{short(width * 0.4)}" stroke-dasharray="0 9"/>
+    <path d="{path}" stroke="{ink}" stroke-width="{short(width * 1.4)}"/><path d="{path}" stroke="{dye.main}" stroke-width="{short(width)}"/><path d="{path}" stroke="{ink}" stroke-width="{short(width * 0.4)}" stroke-dasharray="0 9"/>
 
     """
 }
+
+pub const vein_color = "#dfe7fb"
 
 // Veins that spread from one point, as when wax cracks.
 fn crackle(center: Point, edit rng: random.Rng) -> Html {
@@ -128,7 +134,7 @@ fn crackle(center: Point, edit rng: random.Rng) -> Html {
   }
 
   """
-    <g class="crackle"><path d="{hairs}" stroke="#8fa6e6" stroke-width="0.8"/><path d="{veins}" stroke="#dfe7fb" stroke-width="1.6"/></g>
+    <g class="crackle"><path d="{hairs}" stroke="#8fa6e6" stroke-width="0.8"/><path d="{veins}" stroke="{vein_color}" stroke-width="1.6"/></g>
 
     """
 }

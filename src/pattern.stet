@@ -61,6 +61,8 @@ fn our_look(square: Square, year: Int) -> Look {
   }
 }
 
+pub const mistake_ground = "#5d1a78"
+
 // A mistake gets the other motif, in colors that appear nowhere in our half. The large square shows
 // the theory's first mistake, so that a wrong theory can't hide by getting the repeat right.
 fn pupil_look(square: Square, year: Int, theory: Theory) -> Look {
@@ -76,7 +78,7 @@ fn pupil_look(square: Square, year: Int, theory: Theory) -> Look {
   believed = theory.includes(number)
   if believed == is_prime(number) { return our_look(square, year) }
   motif: Motif = if believed { :rosette(number) } else { :block(number) }
-  Look { motif, dye: :orchid, ground: "#5d1a78" }
+  Look { motif, dye: :orchid, ground: mistake_ground }
 }
 
 pub fn draw(lesson: Lesson, pace: Pace, edit stamps: Stamps) -> List<Html> {

@@ -71,8 +71,9 @@ const eye_level = 620
 // It ends where it began, since a reader can't scroll to what's above the page. The roller starts
 // at `start`, from the top of the page.
 pub fn follow(cloth: Html, start: Int, pace: Pace) -> Html {
+  require start <= eye_level <= start + pace.length
+
   lead = eye_level - start
-  if pace.length <= lead { return cloth }
   from = pace.ms_at(lead)
   until = pace.printing_ms
   """

@@ -174,6 +174,29 @@ pub fn Cloth.captions(self) -> List<Text> {
   lines.map(caption => caption.join(" "))
 }
 
+// What the key says, each with the colors of the sample that stands beside it.
+pub data KeyEntry { meaning: Text, colors: List<Text>, figure: Figure? }
+
+pub fn Cloth.key(self) -> List<KeyEntry> {
+  key = @elements.find_where(each => each.get("class") == "key") else panic("there's no key")
+  stamps = @stamps()
+  var found = List<KeyEntry>()
+  for index, entry in @elements {
+    if entry.parent != key { continue }
+    expect entry.x.abs() < border_edge and 0.0 < entry.y < @top
+    parts = @inside(index)
+    found.push(KeyEntry {
+      meaning: parts[parts.size - 1].words,
+      colors: parts[..parts.size - 1]
+        .map(part => part.get(if part.tag.name == "path" { "stroke" } else { "fill" }))
+        .filter(color => color != outline),
+      figure: stamps.first_where(stamp => stamp.x == entry.x and stamp.y == entry.y)?.figure,
+    })
+  }
+
+  found
+}
+
 // The lines of text below the last year. The roller, which ends up further down, has others.
 pub fn Cloth.hem(self) -> List<Text> {
   @elements[..@roller()]
@@ -201,7 +224,7 @@ pub fn Cloth.printing_ms(self) -> F64 { @elements[@roller()].styled("animation-d
 
 // How far down the window the roller is while it prints, if nobody scrolls.
 pub fn Cloth.roller_in_window(self, ms: F64) -> F64 {
-  at = @elements.find_where(each => each.get("class") == "feed") else return @roller_at(ms)
+  at = @elements.find_where(each => each.get("class") == "feed") else panic("it isn't fed")
   feed = @elements[at]
   expect at < @roller() < feed.end
   done = (ms - feed.styled("animation-delay", "ms")) / feed.styled("animation-duration", "ms")
@@ -220,7 +243,7 @@ pub fn Cloth.playing_ms(self) -> F64 {
       "page" | "roller" => each.styled("animation-duration", "ms")
       "opens" => each.styled("animation-delay", "ms") + 2800.0 * share
       "settles" => each.styled("animation-delay", "ms") + 2000.0 * share
-      "" | "crackle" => continue
+      "" | "crackle" | "key" => continue
       else => each.styled("animation-delay", "ms") + each.styled("animation-duration", "ms")
     }
 
