@@ -51,6 +51,7 @@
   what's left of the two minutes. Until then, the page can't be scrolled down.
 - A year has one caption, and a change of theory comes first, but a prime found is always captioned too.
 - The key to the colors and shapes is at the cloth's head, above the title.
-- A block that would have over 23 tiles along a side is drawn with 8 columns, and 8 rows at most.
+- A block that would have over 169 tiles, or over 23 along a side, is drawn with 8 columns, and
+  8 rows at most.
 - The cloth replaces any file of that name. If no lesson succeeds and none is watched, an older cloth
   is left alone.

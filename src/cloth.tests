@@ -315,8 +315,9 @@ test "a motif has as many petals and rays, or tiles, as its number says, unless 
   expect figures.size >= 16
   for (figure, count) in figures {
     spare = if is_prime(figure.number) { 1 } else { 0 }
-    rows = squarest_rows(figure.number - spare)
-    would_blur = not figure.is_rosette and (figure.number - spare) / rows > 23
+    tiles = figure.number - spare
+    rows = squarest_rows(tiles)
+    would_blur = not figure.is_rosette and (tiles > 169 or tiles / rows > 23)
     expect count == if would_blur { min(rows, 8) * 8 + spare } else { figure.number }
   }
 }

@@ -147,13 +147,14 @@ pub fn grid(number: Int) -> Grid {
   Grid { rows, columns: tiles / rows, left_over }
 }
 
-// With more tiles than this along a side, their colors blur into one.
+// With more tiles than this, along a side or in all, their colors blur into one.
 const finest_side = 23
+const most_tiles = 13 * 13
 const coarse_side = 8
 
 // The tiles that are drawn for a grid. If it's too fine to be seen, each stands for several.
 fn Grid.visible(self) -> Grid {
-  if @columns <= finest_side { return self }
+  if @columns <= finest_side and @rows * @columns <= most_tiles { return self }
   Grid { ..self, rows: min(@rows, coarse_side), columns: coarse_side }
 }
 
