@@ -47,6 +47,21 @@ pub data Row { teacher: read Entrant, planet: Int, lesson: read Lesson }
 pub fn rows(standings: [Standing], focus: Focus) -> List<Row> {
   from standings
 
+  // Each row has the very lesson that the standings counted, and is one that was asked for.
+  claim every row in result {
+    (any standing in standings { is_counted(row, standing) })
+      and is_wanted(focus, row.teacher, row.planet)
+  }
+
+  // None that was asked for is left out.
+  claim every standing in standings {
+    every index in 0..standing.lessons.size {
+      if is_wanted(focus, standing.entrant, index + 1) {
+        any row in result { row.planet == index + 1 and is_counted(row, standing) }
+      }
+    }
+  }
+
   var kept = List<Row>()
   for standing in standings {
     for index, lesson in standing.lessons {
@@ -59,9 +74,32 @@ pub fn rows(standings: [Standing], focus: Focus) -> List<Row> {
   kept
 }
 
+spec fn is_counted(row: Row, standing: Standing) -> Bool {
+  identical(row.teacher, standing.entrant)
+    and 1 <= row.planet <= standing.lessons.size
+    and identical(row.lesson, standing.lessons[row.planet - 1])
+}
+
+spec fn is_wanted(focus: Focus, teacher: Entrant, planet: Int) -> Bool {
+  if focus.teacher is some(name) and name != teacher.name { return false }
+  (focus.planet else planet) == planet
+}
+
 // The quickest lesson or, if all failed, the one with the most primes found. A tie goes to the
 // earlier row.
 pub fn to_show(kept: [Row]) -> Row? {
+  claim (result is none) == kept.is_empty()
+  claim if result is some(shown) {
+    every row in kept { not outdoes(row.lesson, shown.lesson) }
+  }
+
+  claim if result is some(shown) {
+    any place, row in kept {
+      identical(shown, row)
+        and every earlier in kept[..place] { outdoes(shown.lesson, earlier.lesson) }
+    }
+  }
+
   var best: Row? = none
   for row in kept {
     if best is some(leader) and not is_better(row.lesson, leader.lesson) { continue }
@@ -69,6 +107,15 @@ pub fn to_show(kept: [Row]) -> Row? {
   }
 
   best
+}
+
+spec fn outdoes(lesson: Lesson, other: Lesson) -> Bool {
+  match (lesson.success_year(), other.success_year()) {
+    (some(year), some(other_year)) => year < other_year
+    (some(_), none) => true
+    (none, some(_)) => false
+    (none, none) => lesson.discoveries.size > other.discoveries.size
+  }
 }
 
 fn is_better(lesson: Lesson, other: Lesson) -> Bool {
