@@ -260,6 +260,7 @@ test "nothing shows before the roller reaches it, and each stamp opens as the ro
   for rule in [
     ".roller \{ animation: roll linear }",
     "roll \{ from \{ transform: translateY(0) } to \{ transform: translateY(var(--bottom)) } }",
+    ".page:not(:has(.roller)) :is(.feed, .rewind, .opens, .settles) \{ animation-name: none }",
     ".page \{ animation-name: fit }",
     "fit \{ from, to \{ max-height: 100vh } }",
     ".feed \{ animation: feed linear }",

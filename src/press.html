@@ -7,6 +7,8 @@
   .banner { animation-name: show }
   .opens { animation: open calc(2.8s * var(--share)) ease-in-out }
   .settles { animation: settle calc(2s * var(--share)) ease-in }
+  /* The roller comes last, so on a long cloth the rest would start seconds ahead of it. */
+  .page:not(:has(.roller)), .page:not(:has(.roller)) :is(.feed, .rewind, .opens, .settles) { animation-name: none }
 }
 @keyframes roll { from { transform: translateY(0) } to { transform: translateY(var(--bottom)) } }
 @keyframes fit { from, to { max-height: 100vh } }
