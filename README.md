@@ -10,10 +10,12 @@ saves the quickest lesson as an animated SVG: a length of wax print that comes s
     tmp/main --distance 12 --static 40 --seed 3 --out stormy.svg
     tmp/main --teacher Sage=plod+warn         # adds a teacher of your own
     tmp/main --habits                         # says what each habit does
+    tmp/main -t Crow=warn --watch Crow        # lists one teacher's lessons, and shows its best
+    tmp/main --watch Parrot --planet 3        # shows just that lesson
 
 `--help` has the other options. The same options always give the same result. It exits with 1, and
-saves no cloth, if no lesson succeeds within `--years` (1,000 by default), with 2 for a wrong option,
-and with 3 if it can't write.
+saves no cloth, if no lesson succeeds within `--years` (1,000 by default) and none is watched, with 2
+for a wrong option, and with 3 if it can't write.
 
 Every year of every lesson is kept in memory, so 10,000 pupils take about 1 GB, and so do 100,000
 years in which nobody learns. The cloth grows by about 12 KB for each light-year, and more in a storm.
@@ -34,13 +36,25 @@ A **lesson succeeds** when Earth has heard three primes that it never sent, from
 believed in the primes. Teachers rank by how many pupils they taught, and then by how quickly. A
 correction is *stale* if the pupil had outgrown the mistake when it arrived.
 
+## Watching a lesson
+`--watch TEACHER` keeps one teacher's lessons, `--planet N` keeps one planet's, and together they keep
+one lesson. After the standings comes a row for each: the year in which the pupil *understood*, the
+*years* that the lesson took, how many primes it *found* that counted, and its *last theory*.
+
+The story and the cloth are of the quickest lesson kept or, if all failed, of the one with the most
+primes found. A failed lesson's cloth stops a round trip and ten years after the last change of theory
+or prime found, or at `--years` if that's sooner, and its hem says how the lesson ended.
+
 ## Reading the cloth
-Open it in a browser, and scroll down with the roller. Time runs downward, with Earth on the left.
-If your system asks for reduced motion, you get the finished cloth at once.
+Open it in a browser. The view follows the roller, rests on the hem, and goes back to the head, all
+within two minutes. Then you can scroll through the whole cloth. If your system asks for reduced
+motion, you get the finished cloth at once. Time runs downward, with Earth on the left, and there's a
+key at the top.
 
 - Signals are ribbons across the indigo: gold and orange from Earth, red for corrections, green from
   the pupil, and white for the primes that it found. A ribbon that ends in cracks was lost to static.
-- A prime is a rosette with that many petals and rays. Any other number is a block of that many tiles.
+- A prime is a rosette with that many petals and rays. Any other number is a block of that many tiles,
+  or of a few larger ones if they'd be too fine to see.
 - The left border is our pattern, and the right one is the same pattern as the pupil sees it. Its
   mistakes are purple, and the large square shows the smallest from three up. When it understands,
   the borders match.
@@ -65,9 +79,16 @@ Proved, for any habits, pupil, distance and static:
   over a prime in an unbroken run. So a pupil is right about every number that it has heard, and about
   each exception that it makes.
 - **The standings** go by the fewest failures, and then by the fewest years.
-- **The lesson chosen for the cloth** is one that the teacher named gave in the tournament, and no
+- **The lesson chosen as the quickest** is one that the teacher named gave in the tournament, and no
   lesson's third prime reached Earth sooner. A tie goes to the higher teacher, and then to the earlier
   planet.
+- **The lessons kept for watching** are the very ones that the standings counted: all those of the
+  teacher and planet chosen, and no others. The one chosen to be shown is the quickest of them or, if
+  all failed, has the most primes found. A tie goes to the earlier row.
+- **The years chosen for a cloth** leave out no change of theory and no prime found. A success keeps
+  them all, and a failure stops as "Watching a lesson" says.
+- **The time allowed for a cloth** is two minutes at most, and one that can be printed in that time at
+  1.5 seconds a year keeps that pace.
 - **The look chosen for each square** of the pupil's border is ours if its theory is right. If it's
   wrong, the large square's differs.
 
@@ -76,10 +97,13 @@ indexes are checked as the program runs. Nor do they say that any lesson will su
 
 Only tested:
 - The cloth as it's drawn. Tests read the SVG back, and compare its borders, ribbons, stamps, cracks,
-  captions and banners with the lesson, year by year. They work out the animation's timing from its
-  numbers, and don't play it in a browser.
+  captions and banners with the lesson, year by year, and check its key, its tiles and its hem. They
+  work out the animation's timing, and the roller's place in the window, from its numbers, and don't
+  play it in a browser.
 - That the options reach the tournament, and that the chosen lesson is the one that's told and saved.
+- Which teacher and planet `--watch` and `--planet` choose, that they leave the standings alone, the
+  order of the rows, and that a failed lesson's story and cloth never call it a success.
 - What each habit sends, when a pupil answers and how far ahead, and how often static strikes.
 - The quick test for primes that one of the wrong rules uses, and that a teacher tries on an answer
   before correcting it. Nothing that's proved above depends on its being right.
-- The printed table, the order of teachers who tie, and that no two teachers share a name.
+- The printed tables, the order of teachers who tie, and that no two teachers share a name.
