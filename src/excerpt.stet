@@ -29,14 +29,19 @@ pub fn years(lesson: Lesson) -> [Year] {
 
 // The last year in which the theory changed or a prime found reached Earth, or 0 if there's none.
 fn last_news(lesson: Lesson) -> Int {
-  claim result == 0 or 0 < result < lesson.years.size and has_news(lesson, result)
-  claim every later in result + 1..lesson.years.size { not has_news(lesson, later) }
+  claim result == 0 or 0 < result < lesson.years.size and is_eventful(lesson, result)
+  claim every later in result + 1..lesson.years.size { not is_eventful(lesson, later) }
 
   for now in reverse 1..lesson.years.size {
     if has_news(lesson, now) { return now }
   }
 
   0
+}
+
+spec fn is_eventful(lesson: Lesson, year: Int) -> Bool {
+  (any discovery in lesson.discoveries { discovery.year == year })
+    or lesson.years[year].theory != lesson.years[year - 1].theory
 }
 
 fn has_news(lesson: Lesson, now: Int) -> Bool {
