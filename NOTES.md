@@ -1,9 +1,10 @@
 # Notes
 
 ## Open questions
-- In which year is a prime "found", when we work out where a failed lesson's cloth stops? We take the
-  year in which it reached Earth, since that's when it counts. Its caption stands beside the year in
-  which the pupil sent it. Taking that year would stop some cloths sooner, by up to the distance.
+- What should Earth send if `--opening` passes over a prime, as 3,7,13 does? In three years running,
+  it would tell the pupil that 5 and 11 aren't prime, against rule 5. So Earth rests a year at each
+  such gap, as `leap` does, and the opening takes four or five years. Refusing such openings would
+  keep the rule too.
 
 ## Rules that must always hold
 1. Nobody acts on a message before it arrives.
@@ -17,6 +18,8 @@
    lessons that the standings counted.
 8. A cloth leaves out no change of theory and no prime found.
 9. A failed lesson is never shown as a success.
+10. Every teacher in a run has the same opening.
+11. Naming the usual opening, `--opening 3,5,7`, changes only the first line of the output.
 
 ## Other rules
 - "Never told" means never sent by Earth, heard or not, by the year that the prime came back. A lucky
@@ -27,7 +30,11 @@
   planet and each direction has its own static.
 - Distances are whole light-years. The first signal leaves in year 0, and a lesson's time is the year
   in which its third prime reaches Earth. A lesson whose time is exactly `--years` succeeds.
-- Every teacher opens with 3, 5, 7, and nobody on Earth mentions 2.
+- Earth mentions 2 only if it's in the opening. The pupil's large square on the cloth never shows it.
+- `repeat` rests at the opening's gaps too, whenever it says those primes again.
+- No habit acts until the opening's third prime has gone, so an answer that arrives by then isn't
+  corrected. That takes an opening with two gaps, and a planet one light-year away.
+- `--opening` allows spaces around its numbers. If it has several faults, the message names one.
 - A teacher's habits take turns in a fixed order (warn, repeat, plod, leap), whatever order they're
   given in. A correction interrupts for a year. `correct` makes `triage` redundant.
 - When a pupil hears two primes in rising order, with no static or silence between them, it concludes
@@ -44,7 +51,8 @@
 - If every kept lesson failed, the one with the most primes found is shown. Ties go to the earlier row.
 - A failed lesson's cloth runs through the last year in which the theory changed or a prime was found
   (0 if none), plus twice the distance, plus 10, or through `--years` if that's sooner. Its hem says
-  that it failed, after how many years, and what the pupil believed at the end.
+  that it failed, after how many years, and what the pupil believed at the end. A prime is found in
+  the year that it reaches Earth.
 - A year takes 1.5 seconds to print, unless the cloth would then take over two minutes, in which case
   it's printed in 114 seconds. The roller stays in view in a 900-pixel window.
 - After the printing, the view rests on the hem and goes back to the head. That takes 6 seconds, or
