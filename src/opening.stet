@@ -1,0 +1,68 @@
+// The three primes with which Earth begins every lesson.
+import ./numbers { has_no_divisor, is_prime }
+
+const limit = 1000
+
+pub type Opening { pub readonly primes: [Int; 3] }
+  claim is_allowed(@primes)
+
+spec fn is_allowed(numbers: [Int]) -> Bool {
+  numbers.size == 3
+    and numbers[0] < numbers[1] < numbers[2] < 1000
+    and every number in numbers { has_no_divisor(number) }
+}
+
+pub type OpeningError =
+  | not_three
+  | not_a_number(Text)
+  | too_large(Text)
+  | not_prime(Int)
+  | repeated(Int)
+  | not_rising
+
+pub fn OpeningError.message(self) -> LogLine {
+  match self {
+    :not_three => "must be three primes separated by commas, as in 2,3,5"
+    :not_a_number(word) => "{word} is not a whole number"
+    :too_large(word) => "{word} is not below {limit}"
+    :not_prime(number) => "{number} is not prime"
+    :repeated(number) => "{number} is given more than once"
+    :not_rising => "the primes must be in rising order"
+  }
+}
+
+pub fn Opening.usual() -> Opening {
+  claim result.primes == [3, 5, 7]
+
+  Opening { primes: [3, 5, 7] }
+}
+
+pub fn Opening.new(numbers: [Int]) -> Opening {
+  claim succeeds == is_allowed(numbers)
+  claim if succeeds { result.primes[..] == numbers }
+
+  [first, second, third] = numbers else fail OpeningError.not_three
+  for number in numbers {
+    // The limit comes first, since a huge prime would take long to test.
+    if number >= limit { fail OpeningError.too_large("{number}") }
+    if not is_prime(number) { fail OpeningError.not_prime(number) }
+  }
+
+  if first == second or first == third { fail OpeningError.repeated(first) }
+  if second == third { fail OpeningError.repeated(second) }
+  if not first < second < third { fail OpeningError.not_rising }
+  Opening { primes: [first, second, third] }
+}
+
+// Reads an opening such as "2,3,5".
+pub fn Opening.parse(text: Str) -> Opening {
+  if text.count(",") != 2 { fail OpeningError.not_three }
+  Opening(text.split(',').map(word => parse_number(word.trim())))
+}
+
+fn parse_number(word: Str) -> Int {
+  if word.to_int() is some(number) { return number }
+  if word.is_empty() { fail OpeningError.not_three }
+  if word.bytes.all(byte => byte.is_digit()) { fail OpeningError.too_large(word) }
+  fail OpeningError.not_a_number(word)
+}
