@@ -3,6 +3,7 @@
 // meet.
 import ./lesson { Lesson, Year, pupil_acted_alone, teach, teacher_acted_alone }
 import ./numbers { has_no_divisor }
+import ./opening { Opening }
 import ./pupil { Character, Pupil }
 import ./radio { Reception, Sky }
 import ./replay { pupil_after, teacher_after }
@@ -10,12 +11,13 @@ import ./teacher { Habit, is_true, next_run_end, skips_no_prime }
 
 pub proof fn no_pupil_is_misled(
   habits: Set<Habit>,
+  opening: Opening,
   character: Character,
   sky: Sky,
   max_years: Int,
   now: Size,
 ) {
-  spec lesson = teach(habits, character, sky, max_years)
+  spec lesson = teach(habits, opening, character, sky, max_years)
 
   require now < lesson.years.size
 
@@ -23,7 +25,7 @@ pub proof fn no_pupil_is_misled(
   claim is_well_founded(lesson.years, now)
 
   prove every then in 0..lesson.years.size { is_honest(lesson.years, then) } by {
-    teacher_is_honest(habits, lesson.years, then + 1)
+    teacher_is_honest(habits, opening, lesson.years, then + 1)
   }
 
   pupil_knows_only_truths(lesson, now + 1)
@@ -54,16 +56,17 @@ spec fn is_well_founded(years: [Year], now: Int) -> Bool {
     }
 }
 
-proof fn teacher_is_honest(habits: Set<Habit>, years: [Year], count: Int) {
+proof fn teacher_is_honest(habits: Set<Habit>, opening: Opening, years: [Year], count: Int) {
   require 0 <= count <= years.size
-  require every now in 0..years.size { teacher_acted_alone(habits, years[..now + 1]) }
-  claim if teacher_after(habits, years[..count].map(each => each.earth_heard)) is some(turn) {
+  require every now in 0..years.size { teacher_acted_alone(habits, opening, years[..now + 1]) }
+  claim if teacher_after(habits, opening, years[..count].map(each => each.earth_heard))
+      is some(turn) {
     turn.teacher.run_end == run_end(years[..count])
   }
 
   claim if count > 0 { is_honest(years, count - 1) }
 
-  if count > 0 { teacher_is_honest(habits, years, count - 1) }
+  if count > 0 { teacher_is_honest(habits, opening, years, count - 1) }
 }
 
 // What's true of the pupil after the first `count` years.

@@ -1,5 +1,6 @@
 // One teacher and one pupil, a year at a time. They share nothing but what crosses the sky.
 import ./numbers { has_no_divisor, is_prime }
+import ./opening { Opening }
 import ./pupil { Character, Pupil }
 import ./radio { Direction, Reception, Signal, Sky }
 import ./replay { pupil_after, teacher_after }
@@ -74,9 +75,9 @@ spec fn mentions(sent: Signal?, number: Int) -> Bool {
 }
 
 // In the last of these years, Earth did just what a new teacher would, from what Earth had heard.
-pub spec fn teacher_acted_alone(habits: Set<Habit>, years: [Year]) -> Bool {
+pub spec fn teacher_acted_alone(habits: Set<Habit>, opening: Opening, years: [Year]) -> Bool {
   years.last() is some(year)
-    and teacher_after(habits, years.map(each => each.earth_heard)) is some(turn)
+    and teacher_after(habits, opening, years.map(each => each.earth_heard)) is some(turn)
     and turn.sent == year.earth_sent
 }
 
@@ -90,7 +91,13 @@ pub spec fn pupil_acted_alone(character: Character, years: [Year]) -> Bool {
 
 // Runs a lesson until it succeeds, or `max_years` have passed. It starts in year 0, so a prime that
 // reaches Earth in year `max_years` is still in time.
-pub fn teach(habits: Set<Habit>, character: Character, sky: Sky, max_years: Int) -> Lesson {
+pub fn teach(
+  habits: Set<Habit>,
+  opening: Opening,
+  character: Character,
+  sky: Sky,
+  max_years: Int,
+) -> Lesson {
   claim identical(result.pupil, character) and result.sky == sky
   claim result.years.size <= max(max_years + 1, 0) and result.discoveries.size <= 3
   claim if result.success_year() is some(year) { year == result.years.size - 1 }
@@ -101,18 +108,22 @@ pub fn teach(habits: Set<Habit>, character: Character, sky: Sky, max_years: Int)
     is_credited(sky, result.years, result.discoveries, year)
   }
 
-  claim every now in 0..result.years.size { teacher_acted_alone(habits, result.years[..now + 1]) }
+  claim every now in 0..result.years.size {
+    teacher_acted_alone(habits, opening, result.years[..now + 1])
+  }
+
   claim every now in 0..result.years.size { pupil_acted_alone(character, result.years[..now + 1]) }
 
   var lesson = Lesson { pupil: character, sky }
-  var teacher = Teacher(habits), pupil = Pupil(character)
+  var teacher = Teacher(habits, opening), pupil = Pupil(character)
   while lesson.years.size <= max_years and not lesson.has_succeeded() {
-    invariant teacher_after(habits, lesson.years.map(each => each.earth_heard)) is some(turn)
+    invariant teacher_after(habits, opening, lesson.years.map(each => each.earth_heard))
+        is some(turn)
       and identical(turn.teacher, teacher)
     invariant pupil_after(character, lesson.years.map(each => each.pupil_heard)) is some(turn)
       and identical(turn.pupil, pupil)
     invariant every now in 0..lesson.years.size {
-      teacher_acted_alone(habits, lesson.years[..now + 1])
+      teacher_acted_alone(habits, opening, lesson.years[..now + 1])
     }
 
     invariant every now in 0..lesson.years.size {
@@ -146,13 +157,14 @@ pub fn teach(habits: Set<Habit>, character: Character, sky: Sky, max_years: Int)
 pub proof fn pupil_cannot_foresee(
   habits: Set<Habit>,
   other_habits: Set<Habit>,
+  opening: Opening,
   character: Character,
   sky: Sky,
   max_years: Int,
   now: Size,
 ) {
-  spec a = teach(habits, character, sky, max_years).years
-  spec b = teach(other_habits, character, sky, max_years).years
+  spec a = teach(habits, opening, character, sky, max_years).years
+  spec b = teach(other_habits, opening, character, sky, max_years).years
 
   require now < a.size, now < b.size
   require every then in 0..=now - sky.distance { a[then].earth_sent == b[then].earth_sent }
@@ -167,14 +179,15 @@ pub proof fn pupil_cannot_foresee(
 // to arrive.
 pub proof fn teacher_cannot_foresee(
   habits: Set<Habit>,
+  opening: Opening,
   character: Character,
   other_character: Character,
   sky: Sky,
   max_years: Int,
   now: Size,
 ) {
-  spec a = teach(habits, character, sky, max_years).years
-  spec b = teach(habits, other_character, sky, max_years).years
+  spec a = teach(habits, opening, character, sky, max_years).years
+  spec b = teach(habits, opening, other_character, sky, max_years).years
 
   require now < a.size, now < b.size
   require every then in 0..=now - sky.distance { a[then].pupil_sent == b[then].pupil_sent }

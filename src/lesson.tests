@@ -1,23 +1,26 @@
 import random
 import ./mind { Taste }
+import ./samples { Draw }
 
 type NearDistance = Int where 1 <= it <= 20
 
-data Setup { habits: List<Habit>, distance: NearDistance, static: u8, seed: u64 }
+data Setup { habits: List<Habit>, draw: Draw?, distance: NearDistance, static: u8, seed: u64 }
 
 fn Setup.character(self) -> Character {
   var rng = random.new(@seed)
   Character.drawn(edit rng)
 }
 
+fn Setup.opening(self) -> Opening { @draw?.opening() else Opening.usual() }
+
 fn Setup.run(self, max_years: Int = 120) -> Lesson {
   sky = Sky { distance: @distance, static: @static % 101, seed: @seed }
-  teach(Set.of(@habits), @character(), sky, max_years)
+  teach(Set.of(@habits), @opening(), @character(), sky, max_years)
 }
 
 fn in_clear_sky(habits: [Habit], distance: Int, max_years: Int = 300) -> Lesson {
   character = Character { name: "Test", taste: Taste { prejudices: Map(), exception_cost: 5 } }
-  teach(Set.of(habits), character, Sky { distance, static: 0, seed: 0 }, max_years)
+  teach(Set.of(habits), Opening.usual(), character, Sky { distance, static: 0, seed: 0 }, max_years)
 }
 
 test "nine comes back a round trip after seven, and is corrected that same year" {
@@ -61,7 +64,7 @@ test "a limit on the years fails just the lessons that would take longer" (
 }
 
 test "each side, given only what it heard, does just the same again" (setup: Setup) {
-  var teacher = Teacher(Set.of(setup.habits)), pupil = Pupil(setup.character())
+  var teacher = Teacher(Set.of(setup.habits), setup.opening()), pupil = Pupil(setup.character())
   for year in setup.run().years {
     expect teacher.respond(year.earth_heard) == year.earth_sent
     expect pupil.respond(year.pupil_heard) == year.pupil_sent

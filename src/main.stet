@@ -4,6 +4,7 @@ import io
 import system
 import ./cloth
 import ./lesson { in_years }
+import ./opening { Opening }
 import ./radio { Distance, Percent }
 import ./recipe
 import ./report
@@ -42,7 +43,7 @@ Options is cli.Cli {
 fn run(options: Options, entrants: [Entrant], focus: Focus?) -> u8 {
   planets =
     tournament.discover_planets(options.pupils, options.distance, options.static, options.seed)
-  standings = tournament.compete(entrants, planets, options.years)
+  standings = tournament.compete(entrants, Opening.usual(), planets, options.years)
   io.write_stdout("{heading(options)}\n\n{report.standings_table(standings)}")
 
   if focus is some(wanted) {

@@ -120,7 +120,9 @@ test "the saved cloth and the story are those of the quickest lesson for these o
   expect planets.all(planet => planet.sky.distance == distance and planet.sky.static == static)
   var candidates = List<((Int, Int, Int), Triumph)>()
   for teacher in recipe.field(["Sage=leap+warn"]) {
-    lessons = planets.map(planet => teach(teacher.habits, planet.character, planet.sky, 90))
+    lessons = planets.map(
+      planet => teach(teacher.habits, Opening.usual(), planet.character, planet.sky, 90)
+    )
     years = lessons.filter_map(lesson => lesson.success_year())
     for lesson in lessons {
       year = lesson.success_year() else continue
@@ -407,8 +409,12 @@ test "watching leaves the standings alone, and saves the cloth of the lesson tha
     ("--planet 2", "Plodder", 2),
     ("--watch Parrot --planet 4", "Parrot", 4),
   )
-  standings =
-    tournament.compete(tournament.regulars(), tournament.discover_planets(4, 5, 15, 8), 55)
+  standings = tournament.compete(
+    tournament.regulars(),
+    Opening.usual(),
+    tournament.discover_planets(4, 5, 15, 8),
+    55,
+  )
   standing = standings.first_where(each => each.entrant.name == name) else panic("it's a regular")
   with_tool(() => {
     plain = run_command("--pupils 4 --years 55").stdout.cut_text("Quickest lesson").0

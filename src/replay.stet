@@ -1,5 +1,6 @@
 // For claims: what a new teacher or pupil would do, if it were shut in a room with a tape of what
 // was heard. Nothing here is given the sky, the other side, or any later year.
+import ./opening { Opening }
 import ./pupil { Character, Pupil }
 import ./radio { Reception, Signal }
 import ./teacher { Habit, Teacher }
@@ -8,9 +9,9 @@ import ./teacher { Habit, Teacher }
 pub data TeacherTurn { teacher: Teacher, sent: Signal? }
 pub data PupilTurn { pupil: Pupil, sent: Signal? }
 
-pub spec fn teacher_after(habits: Set<Habit>, tape: [Reception]) -> TeacherTurn? {
-  latest = tape.last() else return new_teacher(habits)
-  teacher_turn((try teacher_after(habits, tape[..tape.size - 1])).teacher, latest)
+pub spec fn teacher_after(habits: Set<Habit>, opening: Opening, tape: [Reception]) -> TeacherTurn? {
+  latest = tape.last() else return new_teacher(habits, opening)
+  teacher_turn((try teacher_after(habits, opening, tape[..tape.size - 1])).teacher, latest)
 }
 
 pub spec fn pupil_after(character: Character, tape: [Reception]) -> PupilTurn? {
@@ -19,8 +20,8 @@ pub spec fn pupil_after(character: Character, tape: [Reception]) -> PupilTurn? {
 }
 
 // These results are optional because a proof takes a call that doesn't return to be none.
-fn new_teacher(habits: Set<Habit>) -> TeacherTurn? {
-  TeacherTurn { teacher: Teacher(habits), sent: none }
+fn new_teacher(habits: Set<Habit>, opening: Opening) -> TeacherTurn? {
+  TeacherTurn { teacher: Teacher(habits, opening), sent: none }
 }
 
 fn new_pupil(character: Character) -> PupilTurn? {

@@ -1,5 +1,7 @@
-// Lessons for the tests of the cloth to draw.
+// Lessons for the tests of the cloth to draw, and openings for generated tests.
 import ./lesson { Lesson, teach }
+import ./numbers { is_prime }
+import ./opening { Opening }
 import ./recipe
 import ./tournament { Entrant }
 
@@ -13,7 +15,7 @@ pub fn sample(
   entrants: [Entrant]? = none,
 ) -> Sample {
   planets = tournament.discover_planets(2, distance, static, seed)
-  standings = tournament.compete(entrants else tournament.regulars(), planets, 200)
+  standings = tournament.compete(entrants else tournament.regulars(), Opening.usual(), planets, 200)
   best = tournament.quickest(standings) else panic("somebody should succeed")
   Sample { teacher: best.teacher, lesson: best.lesson }
 }
@@ -22,5 +24,20 @@ pub fn sample(
 pub fn attempt(seed: Int, distance: Int, static: Int, habits: Text, max_years: Int) -> Sample {
   teacher = recipe.field([habits]).last() else panic("it was just added")
   planet = tournament.discover_planets(1, distance, static, seed)[0]
-  Sample { teacher, lesson: teach(teacher.habits, planet.character, planet.sky, max_years) }
+  Sample {
+    teacher,
+    lesson: teach(teacher.habits, Opening.usual(), planet.character, planet.sky, max_years),
+  }
+}
+
+// Each field says how many primes to pass over before the next of an opening. Every opening can be
+// drawn, and a skip that's too long wraps around.
+pub data Draw { first: u8, second: u8, third: u8 }
+
+pub fn Draw.opening(self) -> Opening {
+  primes = List.filled_by(1000, number => number).filter(number => is_prime(number))
+  first = Int(@first) % (primes.size - 2)
+  second = first + 1 + Int(@second) % (primes.size - 2 - first)
+  third = second + 1 + Int(@third) % (primes.size - 1 - second)
+  Opening([primes[first], primes[second], primes[third]]) catch _ { panic("they're allowed") }
 }

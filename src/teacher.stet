@@ -1,9 +1,10 @@
 // A radio teacher, which is nothing but a set of habits.
 //
-// Every teacher opens with three, five, seven. After that it sings verses, to which each of its
-// habits adds a phrase, and it breaks off for a year whenever it has a mistake to correct.
+// A teacher begins with the opening that it's given. After that it sings verses, to which each of
+// its habits adds a phrase, and it breaks off for a year whenever it has a mistake to correct.
 import ./miller_rabin
 import ./numbers { fewest_rows, has_no_divisor, prime_after }
+import ./opening { Opening }
 import ./radio { Reception, Signal }
 
 pub table Habit | description: Str {
@@ -15,16 +16,16 @@ pub table Habit | description: Str {
   triage        | "corrects a wrong answer unless it has already corrected a subtler one"
 }
 
-const opening: List<Int> = [3, 5, 7]
 const phrase_length = 3
 const leap_length = 3
 
 pub type Teacher {
   habits: Set<Habit>,
-  verse: List<Signal?>,    // what's left of it, where none is a year's rest
-  recited: List<Int>,      // each prime that has been put in a verse, in order
-  warned_root: Int = 2,    // the root of the latest square
-  subtlest_rows: Int = 2,  // the greatest `fewest_rows` among the mistakes it has corrected
+  verse: List<Signal?>,     // what's left of it, where none is a year's rest
+  recited: List<Int>,       // each prime that has been put in a verse, in order
+  is_opening: Bool = true,  // the verse is still the opening, which nothing interrupts
+  warned_root: Int = 2,     // the root of the latest square
+  subtlest_rows: Int = 2,   // the greatest `fewest_rows` among the mistakes it has corrected
   // The latest example that it has sent, unless it has rested since.
   pub readonly run_end: ProofOnly<Int?> = proof_only(none),
 }
@@ -34,7 +35,8 @@ pub type Teacher {
   // The rest of the verse passes over no prime, and ends where the next one will take up.
   claim is_gapless(@run_end, @verse)
   claim if run_end_after(@run_end, @verse) is some(prime) { @recited.last() == prime }
-  claim ends_in_a_row(@recited)
+  // `repeat` goes back to an earlier prime, which can't pass over any.
+  claim @recited.size >= 3 and @recited.is_sorted()
 
 pub spec fn is_true(sent: Signal?) -> Bool {
   match sent {
@@ -74,18 +76,6 @@ spec fn is_gapless(run_end: Int?, verse: [Signal?]) -> Bool {
     and skips_no_prime(run_end_after(run_end, start), verse[verse.size - 1])
 }
 
-// `repeat` says the last three primes again, so those must be neighbors.
-spec fn ends_in_a_row(recited: [Int]) -> Bool {
-  last = recited.size - 1
-  last >= 2
-    and are_neighbors(recited[last - 2], recited[last - 1])
-    and are_neighbors(recited[last - 1], recited[last])
-}
-
-spec fn are_neighbors(lower: Int, upper: Int) -> Bool {
-  lower < upper and every between in lower + 1..upper { not has_no_divisor(between) }
-}
-
 // What's left of a verse is still gapless once its first signal has gone.
 proof fn send_first(run_end: Int?, verse: [Signal?]) {
   require is_gapless(run_end, verse)
@@ -96,10 +86,12 @@ proof fn send_first(run_end: Int?, verse: [Signal?]) {
   }
 }
 
-pub fn Teacher.new(take habits: Set<Habit>) -> Teacher {
+pub fn Teacher.new(take habits: Set<Habit>, opening: Opening) -> Teacher {
   claim result.run_end is none
 
-  Teacher { habits, verse: opening.map(prime => some(Signal.example(prime))), recited: opening }
+  var teacher = Teacher { habits, verse: [], recited: opening.primes[..] }
+  teacher.say_last_primes()
+  teacher
 }
 
 // Lives through one year: takes in what arrives, and returns what it sends.
@@ -107,8 +99,11 @@ pub fn Teacher.respond(edit self, reception: Reception) -> Signal? {
   claim is_true(result) and skips_no_prime(old @run_end, result)
   claim @run_end == next_run_end(old @run_end, result)
 
+  if @verse.is_empty() { @is_opening = false }
+
   // Looking for a rectangle is slow when there isn't one, so primes are let by first.
-  if reception is :clear(:example(guess))
+  if not @is_opening
+      and reception is :clear(:example(guess))
       and not miller_rabin.is_prime(guess)
       and fewest_rows(guess) is some(rows)
       and @would_correct(rows) {
@@ -137,14 +132,7 @@ fn Teacher.compose_verse(edit self) {
   }
 
   if @habits.has(:repeat) {
-    for done, prime in @recited.last_items(phrase_length) {
-      invariant if run_end_after(@run_end, @verse) is some(latest) {
-        latest == @recited[@recited.size - if done == 0 { 1 } else { 4 - done }]
-      }
-
-      @verse.push(:example(prime))
-    }
-
+    @say_last_primes()
     @recite(1)
   }
 
@@ -157,18 +145,23 @@ fn Teacher.compose_verse(edit self) {
   }
 }
 
+// The opening may pass over primes. As in `leap`, a rest keeps the pupil from ruling those out.
+fn Teacher.say_last_primes(edit self) {
+  primes = @recited.last_items(phrase_length)
+  for index, prime in primes {
+    if index > 0 and prime_after(primes[index - 1]) < prime { @verse.push(none) }
+    @verse.push(:example(prime))
+  }
+}
+
 fn Teacher.recite(edit self, count: Int, skipping: Int = 0) {
-  // Primes are skipped only after a rest, and then enough follow for `repeat` to say again.
-  proved require skipping == 0 or count >= 3 and run_end_after(@run_end, @verse) is none
+  // Primes are skipped only after a rest.
+  proved require skipping == 0 or run_end_after(@run_end, @verse) is none
 
   var prime = @recited.last() else panic("the opening has been recited")
   for _ in 0..skipping { prime = prime_after(prime) }
   for done in 0..count {
     invariant if skipping == 0 or done > 0 { @recited.last() == prime }
-    invariant if skipping == 0 { ends_in_a_row(@recited) }
-    invariant every at in @recited.size - done + 1..@recited.size {
-      are_neighbors(@recited[at - 1], @recited[at])
-    }
 
     prime = prime_after(prime)
     @recited.push(prime)

@@ -1,20 +1,31 @@
 import ./numbers { is_prime }
+import ./samples { Draw }
 
-// What the teacher sends after its opening, while it hears these answers. 0 stands for silence.
-fn broadcast(habits: [Habit], answers: [Int]) -> Text {
-  var teacher = Teacher(Set.of(habits)), words = List<Text>()
-  for prime in [3, 5, 7] { expect teacher.respond(:silence) == :example(prime) }
+// What the teacher sends while it hears these answers. 0 stands for silence.
+fn Teacher.transcript(edit self, answers: [Int]) -> Text {
+  var words = List<Text>()
   for answer in answers {
-    words.push(
-      match teacher.respond(if answer == 0 { :silence } else { :clear(:example(answer)) }) {
-        none => "-"
-        some(:example(number)) => "{number}"
-        some(:correction(number)) => "not-{number}"
-      }
-    )
+    words.push(match @respond(if answer == 0 { :silence } else { :clear(:example(answer)) }) {
+      none => "-"
+      some(:example(number)) => "{number}"
+      some(:correction(number)) => "not-{number}"
+    })
   }
 
   words.join(" ")
+}
+
+// What a teacher sends after the usual opening.
+fn broadcast(habits: [Habit], answers: [Int]) -> Text {
+  var teacher = Teacher(Set.of(habits), Opening.usual())
+  expect teacher.transcript([0; 3]) == "3 5 7"
+  teacher.transcript(answers)
+}
+
+// What a teacher sends from year 0.
+fn opening_with(primes: [Int], habits: [Habit], answers: [Int]) -> Text {
+  var teacher = Teacher(Set.of(habits), Opening(primes))
+  teacher.transcript(answers)
 }
 
 test "each habit by itself" {
@@ -34,10 +45,30 @@ test "habits combine" {
 
 expect broadcast([:triage, :correct], [25, 9]) == "not-25 not-9"
 
-test "no mix of habits passes over a prime in an unbroken run" (answers: List<u8?>) {
+test "habits carry on from the opening's third prime, but warn still begins at 9" {
+  expect opening_with([2, 3, 5], [:repeat], [0; 11]) == "2 3 5 2 3 5 7 3 5 7 11"
+  expect opening_with([2, 3, 5], [:leap], [0; 7]) == "2 3 5 - 17 19 23"
+  expect opening_with([983, 991, 997], [:plod], [0; 5]) == "983 991 997 1009 1013"
+  expect opening_with([11, 13, 17], [:warn], [0; 5]) == "11 13 17 not-9 not-25"
+}
+
+test "a teacher rests where the opening passes over a prime, and again when it repeats it" {
+  expect opening_with([2, 5, 7], [:plod], [0; 5]) == "2 - 5 7 11"
+  expect opening_with([3, 5, 997], [:plod], [0; 5]) == "3 5 - 997 1009"
+  expect opening_with([3, 7, 13], [:repeat], [0; 20])
+    == "3 - 7 - 13 3 - 7 - 13 17 7 - 13 17 19 13 17 19 23"
+}
+
+test "no correction interrupts the opening" {
+  habit = each(Habit.correct, Habit.triage)
+  expect opening_with([3, 7, 13], [habit], [0, 0, 0, 0, 25, 15]) == "3 - 7 - 13 not-15"
+}
+
+test "no mix of habits passes over a prime in an unbroken run" (answers: List<u8?>, draw: Draw) {
+  opening = each(Opening.usual(), draw.opening())
   for mix in 0..1 << Habit.all.size {
     habits = Habit.all.filter(habit => ((mix >> Int(habit)) & 1) == 1)
-    var teacher = Teacher(Set.of(habits)), previous: Int? = none
+    var teacher = Teacher(Set.of(habits), opening), previous: Int? = none
     for answer in answers + List<u8?>.filled(30, none) {
       match teacher.respond(if answer is some(n) { :clear(:example(n)) } else { :silence }) {
         none => previous = none

@@ -1,6 +1,7 @@
 // Every teacher gives a lesson to every pupil.
 import random
 import ./lesson { Lesson, teach }
+import ./opening { Opening }
 import ./pupil { Character }
 import ./radio { Distance, Percent, Sky }
 import ./teacher { Habit }
@@ -56,15 +57,20 @@ pub fn Standing.score(self) -> (Int, Int) {
 }
 
 // Returns the standings, best first. Teachers who tie stay in the order that they entered.
-pub fn compete(entrants: [Entrant], planets: [Planet], max_years: Int) -> List<Standing> {
+pub fn compete(
+  entrants: [Entrant],
+  opening: Opening,
+  planets: [Planet],
+  max_years: Int,
+) -> List<Standing> {
   claim is_permutation(result.map(standing => standing.entrant), entrants)
   claim every standing in result { has_faced(standing, planets) }
-  claim every standing in result { has_taught_alone(standing, planets, max_years) }
+  claim every standing in result { has_taught_alone(standing, opening, planets, max_years) }
   claim every lower in 0..result.size {
     every higher in 0..lower { result[higher].score() <= result[lower].score() }
   }
 
-  standings = entrants.map(entrant => tour(entrant, planets, max_years))
+  standings = entrants.map(entrant => tour(entrant, opening, planets, max_years))
   standings.sorted_by(standing => standing.score())
 }
 
@@ -75,22 +81,28 @@ spec fn has_faced(standing: Standing, planets: [Planet]) -> Bool {
   }
 }
 
-// Each lesson comes from the teacher's own habits and that planet alone. `teach` starts with a new
-// pupil, so nothing carries over from another teacher or another planet.
-spec fn has_taught_alone(standing: Standing, planets: [Planet], max_years: Int) -> Bool {
+// Each lesson comes from the teacher's own habits, the opening and that planet alone. `teach`
+// starts with a new pupil, so nothing carries over from another teacher or another planet.
+spec fn has_taught_alone(
+  standing: Standing,
+  opening: Opening,
+  planets: [Planet],
+  max_years: Int,
+) -> Bool {
   standing.lessons.size == planets.size and every index, planet in planets {
     identical(
       standing.lessons[index],
-      teach(standing.entrant.habits, planet.character, planet.sky, max_years),
+      teach(standing.entrant.habits, opening, planet.character, planet.sky, max_years),
     )
   }
 }
 
-fn tour(entrant: Entrant, planets: [Planet], max_years: Int) -> Standing {
+fn tour(entrant: Entrant, opening: Opening, planets: [Planet], max_years: Int) -> Standing {
   claim identical(result.entrant, entrant)
-  claim has_faced(result, planets) and has_taught_alone(result, planets, max_years)
+  claim has_faced(result, planets) and has_taught_alone(result, opening, planets, max_years)
 
-  lessons = planets.map(planet => teach(entrant.habits, planet.character, planet.sky, max_years))
+  lessons =
+    planets.map(planet => teach(entrant.habits, opening, planet.character, planet.sky, max_years))
   Standing { entrant, lessons }
 }
 

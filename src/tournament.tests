@@ -1,5 +1,7 @@
+import ./radio { Signal }
+
 fn usual(entrants: [Entrant], static: Percent = 20, seed: Int = 1) -> List<Standing> {
-  compete(entrants, discover_planets(4, 5, static, seed), 150)
+  compete(entrants, Opening.usual(), discover_planets(4, 5, static, seed), 150)
 }
 
 test "every teacher meets the same pupils, and static in the same years" (seed: u8) {
@@ -14,6 +16,17 @@ test "every teacher meets the same pupils, and static in the same years" (seed: 
         expect (a.pupil_heard is :static) == (b.pupil_heard is :static)
         expect (a.earth_heard is :static) == (b.earth_heard is :static)
       }
+    }
+  }
+}
+
+test "every teacher has the same opening, even if an answer comes back before it's over" {
+  opening = Opening([3, 7, 13])
+  expected: List<Signal?> = [:example(3), none, :example(7), none, :example(13)]
+  for standing in compete(regulars(), opening, discover_planets(4, 1, 0, 1), 50) {
+    for lesson in standing.lessons {
+      expect lesson.years[4].earth_heard is :clear(_)
+      expect lesson.years[..5].map(year => year.earth_sent) == expected
     }
   }
 }
@@ -52,7 +65,7 @@ test "a tie for quickest goes to the higher teacher, and then to the earlier pla
   })
 
   twins = ["Zed", "Abe"].map(name => Entrant { name, habits: Set.of([:plod]) })
-  standings = compete(twins, planets, 150)
+  standings = compete(twins, Opening.usual(), planets, 150)
   years = standings.flat_map(standing => standing.success_years())
   expect years.size == 4 and years.min() == years.max()
 

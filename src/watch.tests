@@ -1,6 +1,9 @@
+import ./opening { Opening }
+
 fn kept(teacher: Text?, planet: Text?) -> List<Text> {
   entrants = recipe.field(["Zo\u{eb} B=warn"]).last_items(3)
-  standings = tournament.compete(entrants, tournament.discover_planets(2, 5, 15, 8), 100)
+  standings =
+    tournament.compete(entrants, Opening.usual(), tournament.discover_planets(2, 5, 15, 8), 100)
   wanted = focus(teacher, planet, entrants, 2) else return []
   rows(standings, wanted).map(row => "{row.teacher.name} {row.planet} {row.lesson.pupil.name}")
 }
