@@ -23,6 +23,7 @@ data Options {
   static: Percent = 15,    // the share of years in which static drowns the signal
   teachers: List<Text>,    // add a teacher, as in Sage=plod+warn
   habits: Bool,            // list the habits that a teacher can combine, and stop
+  opening: Text?,          // open with these three primes, rising and below 1000 (3,5,7 by default)
   out: cli.File?,          // where to save the cloth (cloth.svg by default)
   pupils: Count = 12,      // how many planets are listening (at least 1)
   years: Count = 1000,     // how long Earth keeps trying (at least 1)
@@ -36,15 +37,16 @@ Options is cli.Cli {
   static as "-s --static PERCENT",
   out as "-o --out FILE",
   teachers as "-t --teacher NAME=HABIT+HABIT",
+  opening as "--opening PRIME,PRIME,PRIME",
   watch as "--watch TEACHER",
   planet as "--planet N"
 }
 
-fn run(options: Options, entrants: [Entrant], focus: Focus?) -> u8 {
+fn run(options: Options, entrants: [Entrant], opening: Opening, focus: Focus?) -> u8 {
   planets =
     tournament.discover_planets(options.pupils, options.distance, options.static, options.seed)
-  standings = tournament.compete(entrants, Opening.usual(), planets, options.years)
-  io.write_stdout("{heading(options)}\n\n{report.standings_table(standings)}")
+  standings = tournament.compete(entrants, opening, planets, options.years)
+  io.write_stdout("{heading(options, opening)}\n\n{report.standings_table(standings)}")
 
   if focus is some(wanted) {
     kept = watch.rows(standings, wanted)
@@ -70,10 +72,15 @@ fn save(svg: Str, options: Options) {
   Log.line("The cloth is in {path}. Open it in a browser.")
 }
 
-fn heading(options: Options) -> Text {
+fn heading(options: Options, opening: Opening) -> Text {
   pupils = options.pupils.with_noun("pupil", "pupils")
   distance = options.distance.with_noun("light-year", "light-years")
-  "Nine Is Not Prime: {pupils}, {distance} away, {options.static}% static, seed {options.seed}"
+  chosen = if options.opening is none { "" } else { ", opening {opening.wording()}" }
+  "Nine Is Not Prime: {pupils}, {distance} away, {options.static}% static, seed {options.seed}{chosen}"
+}
+
+fn read_opening(options: Options) -> Opening {
+  if options.opening is some(text) { Opening.parse(text) } else { Opening.usual() }
 }
 
 fn run_command_line() -> u8 {
@@ -81,6 +88,10 @@ fn run_command_line() -> u8 {
     if e.reason is not :help { return cli.report(e) }
     io.write_stdout(e.help.map(line => "{line}\n").join(""))
     return 0
+  }
+
+  opening = read_opening(options) catch e {
+    return cli.report(cli.invalid(program, "--opening: {e.message()}"))
   }
 
   if options.habits {
@@ -96,7 +107,7 @@ fn run_command_line() -> u8 {
     return cli.report(cli.invalid(program, e.message()))
   }
 
-  run(options, entrants, focus)
+  run(options, entrants, opening, focus)
 }
 
 // All output goes through io, which fails if it can't write, where Console.print would panic.

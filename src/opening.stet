@@ -14,8 +14,8 @@ spec fn is_allowed(numbers: [Int]) -> Bool {
 
 pub type OpeningError =
   | not_three
-  | not_a_number(Text)
-  | too_large(Text)
+  | unreadable(Text)  // not a whole number, or too long for an Int
+  | too_large(Int)
   | not_prime(Int)
   | repeated(Int)
   | not_rising
@@ -23,8 +23,8 @@ pub type OpeningError =
 pub fn OpeningError.message(self) -> LogLine {
   match self {
     :not_three => "must be three primes separated by commas, as in 2,3,5"
-    :not_a_number(word) => "{word} is not a whole number"
-    :too_large(word) => "{word} is not below {limit}"
+    :unreadable(word) => "{word} is not a prime below {limit}"
+    :too_large(number) => "{number} is not below {limit}"
     :not_prime(number) => "{number} is not prime"
     :repeated(number) => "{number} is given more than once"
     :not_rising => "the primes must be in rising order"
@@ -44,7 +44,7 @@ pub fn Opening.new(numbers: [Int]) -> Opening {
   [first, second, third] = numbers else fail OpeningError.not_three
   for number in numbers {
     // The limit comes first, since a huge prime would take long to test.
-    if number >= limit { fail OpeningError.too_large("{number}") }
+    if number >= limit { fail OpeningError.too_large(number) }
     if not is_prime(number) { fail OpeningError.not_prime(number) }
   }
 
@@ -54,6 +54,8 @@ pub fn Opening.new(numbers: [Int]) -> Opening {
   Opening { primes: [first, second, third] }
 }
 
+pub fn Opening.wording(self) -> Text { @primes.map(prime => "{prime}").join(", ") }
+
 // Reads an opening such as "2,3,5".
 pub fn Opening.parse(text: Str) -> Opening {
   if text.count(",") != 2 { fail OpeningError.not_three }
@@ -61,8 +63,6 @@ pub fn Opening.parse(text: Str) -> Opening {
 }
 
 fn parse_number(word: Str) -> Int {
-  if word.to_int() is some(number) { return number }
   if word.is_empty() { fail OpeningError.not_three }
-  if word.bytes.all(byte => byte.is_digit()) { fail OpeningError.too_large(word) }
-  fail OpeningError.not_a_number(word)
+  word.to_int() else fail OpeningError.unreadable(word)
 }

@@ -8,17 +8,17 @@ test "an opening has exactly three numbers" {
   expect Opening.parse(text) fails :not_three
 }
 
-expect Opening.parse("2,three,5") fails :not_a_number("three")
-expect Opening.parse("2,3,5.0") fails :not_a_number("5.0")
+expect Opening.parse("2,three,5") fails :unreadable("three")
+expect Opening.parse("2,3,5.0") fails :unreadable("5.0")
 
 expect Opening.parse("5,7,9") fails :not_prime(9)
 expect Opening.parse("1,2,3") fails :not_prime(1)
 expect Opening.parse("-3,5,7") fails :not_prime(-3)
 
-expect Opening.parse("2,3,1000") fails :too_large("1000")
-expect Opening.parse("991,997,1009") fails :too_large("1009")
-expect Opening.parse("2,3,9223372036854775783") fails :too_large("9223372036854775783")
-expect Opening.parse("2,3,99999999999999999999") fails :too_large("99999999999999999999")
+expect Opening.parse("2,3,1000") fails :too_large(1000)
+expect Opening.parse("991,997,1009") fails :too_large(1009)
+expect Opening.parse("2,3,9223372036854775783") fails :too_large(9223372036854775783)
+expect Opening.parse("2,3,99999999999999999999") fails :unreadable("99999999999999999999")
 
 test "an opening's primes are different" {
   expect Opening.parse(each("3,3,5", "3,5,3", "2,3,3", "3,3,3")) fails :repeated(3)

@@ -72,7 +72,7 @@ pub fn Theory.is_right(self) -> Bool {
 }
 
 // The first number that the theory is wrong about, or none if it's right. The search starts at
-// three, as Earth does, since two is never mentioned.
+// three, since two is mentioned only if an opening has it.
 pub fn Theory.first_mistake(self) -> Int? {
   claim (result is none) == @is_right()
   claim if result is some(number) { @includes(number) != has_no_divisor(number) }

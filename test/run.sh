@@ -38,6 +38,7 @@ for distance in 600 9223372036854775807; do
 done
 
 "$PROGRAM" --help | grep -q -- --distance
+"$PROGRAM" --help | grep -q -- --opening
 
 # Whatever it prints, it exits with 3 if that can't be written.
 for option in --seed=1 --habits --help; do
