@@ -16,6 +16,7 @@ pub table Habit | description: Str {
   triage        | "corrects a wrong answer unless it has already corrected a subtler one"
 }
 
+const opening_length = 3
 const phrase_length = 3
 const leap_length = 3
 
@@ -35,8 +36,7 @@ pub type Teacher {
   // The rest of the verse passes over no prime, and ends where the next one will take up.
   claim is_gapless(@run_end, @verse)
   claim if run_end_after(@run_end, @verse) is some(prime) { @recited.last() == prime }
-  // `repeat` goes back to an earlier prime, which can't pass over any.
-  claim @recited.size >= 3 and @recited.is_sorted()
+  claim ends_in_a_row(@recited)
 
 pub spec fn is_true(sent: Signal?) -> Bool {
   match sent {
@@ -74,6 +74,19 @@ spec fn is_gapless(run_end: Int?, verse: [Signal?]) -> Bool {
   start = verse[..verse.size - 1]
   is_gapless(run_end, start)
     and skips_no_prime(run_end_after(run_end, start), verse[verse.size - 1])
+}
+
+// `repeat` says the last three primes again, so those must be neighbors, except in the opening.
+spec fn ends_in_a_row(recited: [Int]) -> Bool {
+  last = recited.size - 1
+  last >= 2
+    and recited[last - 2] < recited[last - 1] < recited[last]
+    and (last - 1 < opening_length or are_neighbors(recited[last - 2], recited[last - 1]))
+    and (last < opening_length or are_neighbors(recited[last - 1], recited[last]))
+}
+
+spec fn are_neighbors(lower: Int, upper: Int) -> Bool {
+  lower < upper and every between in lower + 1..upper { not has_no_divisor(between) }
 }
 
 // What's left of a verse is still gapless once its first signal has gone.
@@ -145,23 +158,35 @@ fn Teacher.compose_verse(edit self) {
   }
 }
 
-// The opening may pass over primes. As in `leap`, a rest keeps the pupil from ruling those out.
+// Only the opening may pass over primes. As in `leap`, a rest keeps the pupil from ruling those
+// out.
 fn Teacher.say_last_primes(edit self) {
-  primes = @recited.last_items(phrase_length)
-  for index, prime in primes {
-    if index > 0 and prime_after(primes[index - 1]) < prime { @verse.push(none) }
-    @verse.push(:example(prime))
+  first = @recited.size - phrase_length
+  for at in first..@recited.size {
+    invariant if run_end_after(@run_end, @verse) is some(latest) {
+      latest == @recited[if at == first { @recited.size - 1 } else { at - 1 }]
+    }
+
+    if first < at < opening_length and prime_after(@recited[at - 1]) < @recited[at] {
+      @verse.push(none)
+    }
+
+    @verse.push(:example(@recited[at]))
   }
 }
 
 fn Teacher.recite(edit self, count: Int, skipping: Int = 0) {
-  // Primes are skipped only after a rest.
-  proved require skipping == 0 or run_end_after(@run_end, @verse) is none
+  // Primes are skipped only after a rest, and then enough follow for `repeat` to say again.
+  proved require skipping == 0 or count >= 3 and run_end_after(@run_end, @verse) is none
 
   var prime = @recited.last() else panic("the opening has been recited")
   for _ in 0..skipping { prime = prime_after(prime) }
   for done in 0..count {
     invariant if skipping == 0 or done > 0 { @recited.last() == prime }
+    invariant if skipping == 0 { ends_in_a_row(@recited) }
+    invariant every at in @recited.size - done + 1..@recited.size {
+      are_neighbors(@recited[at - 1], @recited[at])
+    }
 
     prime = prime_after(prime)
     @recited.push(prime)
