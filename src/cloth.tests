@@ -1,5 +1,6 @@
 // These tests read the finished SVG back, and set it beside the lesson that it's meant to show.
 import ./numbers { is_prime }
+import ./opening { Opening }
 import ./radio { Direction, Reception, Signal }
 import ./recipe
 import ./samples { Sample, attempt, sample }
@@ -33,8 +34,15 @@ fn each_failure() -> Sample {
   failed
 }
 
+// Lessons that open with 2, with rests, and with the highest prime allowed.
+fn each_opening() -> Sample { sample(8, opening: Opening(each([2, 3, 5], [2, 11, 997]))) }
+
 fn each_sample() -> Sample {
-  if each(true, false) { each_triumph() } else { each_failure() }
+  match each(0..3) {
+    0 => each_triumph()
+    1 => each_failure()
+    else => each_opening()
+  }
 }
 
 fn Sample.cloth(self) -> Cloth { Cloth(svg(@teacher, @lesson)) }
@@ -321,6 +329,12 @@ test "a motif has as many petals and rays, or tiles, as its number says, unless 
     would_blur = not figure.is_rosette and (tiles > 169 or tiles / rows > 23)
     expect count == if would_blur { min(rows, 8) * 8 + spare } else { figure.number }
   }
+}
+
+test "2 is a rosette with two petals" {
+  figures = each_opening().cloth().counted_figures()
+  expect figures.filter(((figure, _)) => figure.number == 2)
+    == [(Figure { number: 2, is_rosette: true }, 2)]
 }
 
 test "every block's tiles are wide enough to see, even in a storm's long lesson" {

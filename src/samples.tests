@@ -13,9 +13,10 @@ pub fn sample(
   distance: Int = 5,
   static: Int = 15,
   entrants: [Entrant]? = none,
+  opening: Opening = Opening.usual(),
 ) -> Sample {
   planets = tournament.discover_planets(2, distance, static, seed)
-  standings = tournament.compete(entrants else tournament.regulars(), Opening.usual(), planets, 200)
+  standings = tournament.compete(entrants else tournament.regulars(), opening, planets, 200)
   best = tournament.quickest(standings) else panic("somebody should succeed")
   Sample { teacher: best.teacher, lesson: best.lesson }
 }

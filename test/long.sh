@@ -17,6 +17,7 @@ done
 
 check_long_run --static 0 --years 100000 --pupils 1 $teachers
 check_long_run --static 90 --years 50000 --pupils 1 $teachers
+check_long_run --opening 2,499,997 --years 100000 --pupils 1 $teachers
 check_long_run --static 70 --years 100000
 check_long_run --static 95 --years 100000 --pupils 1 --watch Hare
 grep -q '^Watching: Hare had not taught Shodok after 100000 years' standings

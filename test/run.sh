@@ -27,6 +27,9 @@ check_cloth cloth.svg
 "$PROGRAM" -d 1 -s 0 -t '</text>&"=plod+warn' -o near.svg > /dev/null
 check_cloth near.svg
 
+"$PROGRAM" --opening 2,499,997 --watch Parrot -o chosen.svg > /dev/null
+check_cloth chosen.svg
+
 # This is about as far as the usual thousand years allow.
 "$PROGRAM" -d 450 -s 40 -o far.svg > /dev/null
 check_cloth far.svg
