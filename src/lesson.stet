@@ -4,7 +4,7 @@ import ./opening { Opening }
 import ./pupil { Character, Pupil }
 import ./radio { Direction, Reception, Signal, Sky }
 import ./replay { pupil_after, teacher_after }
-import ./teacher { Habit, Teacher }
+import ./teacher { Habit, Teacher, with_rests }
 import ./theory { Theory }
 
 // A lesson has succeeded once this many discoveries have reached Earth.
@@ -89,6 +89,12 @@ pub spec fn pupil_acted_alone(character: Character, years: [Year]) -> Bool {
     and identical(turn.pupil.theory, year.theory)
 }
 
+// Earth began with this opening, and sent nothing else until it was over or the lesson had ended.
+pub spec fn opens_with(opening: Opening, years: [Year]) -> Bool {
+  signals = with_rests(opening.primes)
+  every now in 0..min(years.size, signals.size) { years[now].earth_sent == signals[now] }
+}
+
 // Runs a lesson until it succeeds, or `max_years` have passed. It starts in year 0, so a prime that
 // reaches Earth in year `max_years` is still in time.
 pub fn teach(
@@ -101,6 +107,7 @@ pub fn teach(
   claim identical(result.pupil, character) and result.sky == sky
   claim result.years.size <= max(max_years + 1, 0) and result.discoveries.size <= 3
   claim if result.success_year() is some(year) { year == result.years.size - 1 }
+  claim opens_with(opening, result.years)
 
   // It's a failure only once every year in which it could have succeeded in time has been judged.
   claim result.has_succeeded() or every year in 0..=max_years { year < result.years.size }
@@ -132,6 +139,11 @@ pub fn teach(
 
     invariant every year in 0..lesson.years.size {
       is_credited(sky, lesson.years, lesson.discoveries, year)
+    }
+
+    invariant opens_with(opening, lesson.years)
+    invariant if lesson.years.size <= with_rests(opening.primes).size {
+      teacher.rest_of_opening() == with_rests(opening.primes)[lesson.years.size..]
     }
 
     earth_heard = lesson.arriving(:homeward)

@@ -99,8 +99,24 @@ proof fn send_first(run_end: Int?, verse: [Signal?]) {
   }
 }
 
+// How these primes are sent: in order, with a year's rest wherever they pass over another.
+pub spec fn with_rests(primes: [Int]) -> [Signal?] {
+  prime = primes.last() else return []
+  earlier = primes[..primes.size - 1]
+  if earlier.last() is some(previous) and not are_neighbors(previous, prime) {
+    with_rests(earlier) + [none, some(Signal.example(prime))]
+  } else {
+    with_rests(earlier) + [some(Signal.example(prime))]
+  }
+}
+
+pub spec fn Teacher.rest_of_opening(self) -> [Signal?] {
+  if @is_opening { @verse } else { [] }
+}
+
 pub fn Teacher.new(take habits: Set<Habit>, opening: Opening) -> Teacher {
   claim result.run_end is none
+  claim result.rest_of_opening() == with_rests(opening.primes)
 
   var teacher = Teacher { habits, verse: [], recited: opening.primes[..] }
   teacher.say_last_primes()
@@ -111,6 +127,9 @@ pub fn Teacher.new(take habits: Set<Habit>, opening: Opening) -> Teacher {
 pub fn Teacher.respond(edit self, reception: Reception) -> Signal? {
   claim is_true(result) and skips_no_prime(old @run_end, result)
   claim @run_end == next_run_end(old @run_end, result)
+  claim if (old self).rest_of_opening().first() is some(next) {
+    result == next and @rest_of_opening() == (old self).rest_of_opening()[1..]
+  }
 
   if @verse.is_empty() { @is_opening = false }
 
@@ -161,8 +180,11 @@ fn Teacher.compose_verse(edit self) {
 // Only the opening may pass over primes. As in `leap`, a rest keeps the pupil from ruling those
 // out.
 fn Teacher.say_last_primes(edit self) {
+  claim if (old @verse).is_empty() and @recited.size == 3 { @verse == with_rests(@recited) }
+
   first = @recited.size - phrase_length
   for at in first..@recited.size {
+    invariant if (old @verse).is_empty() and first == 0 { @verse == with_rests(@recited[..at]) }
     invariant if run_end_after(@run_end, @verse) is some(latest) {
       latest == @recited[if at == first { @recited.size - 1 } else { at - 1 }]
     }

@@ -1,6 +1,6 @@
 // Every teacher gives a lesson to every pupil.
 import random
-import ./lesson { Lesson, teach }
+import ./lesson { Lesson, opens_with, teach }
 import ./opening { Opening }
 import ./pupil { Character }
 import ./radio { Distance, Percent, Sky }
@@ -66,6 +66,10 @@ pub fn compete(
   claim is_permutation(result.map(standing => standing.entrant), entrants)
   claim every standing in result { has_faced(standing, planets) }
   claim every standing in result { has_taught_alone(standing, opening, planets, max_years) }
+  claim every standing in result {
+    every lesson in standing.lessons { opens_with(opening, lesson.years) }
+  }
+
   claim every lower in 0..result.size {
     every higher in 0..lower { result[higher].score() <= result[lower].score() }
   }
@@ -100,6 +104,7 @@ spec fn has_taught_alone(
 fn tour(entrant: Entrant, opening: Opening, planets: [Planet], max_years: Int) -> Standing {
   claim identical(result.entrant, entrant)
   claim has_faced(result, planets) and has_taught_alone(result, opening, planets, max_years)
+  claim every lesson in result.lessons { opens_with(opening, lesson.years) }
 
   lessons =
     planets.map(planet => teach(entrant.habits, opening, planet.character, planet.sky, max_years))
