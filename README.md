@@ -10,6 +10,7 @@ saves the quickest lesson as an animated SVG: a length of wax print that comes s
     tmp/main --distance 12 --static 40 --seed 3 --out stormy.svg
     tmp/main --teacher Sage=plod+warn         # adds a teacher of your own
     tmp/main --habits                         # says what each habit does
+    tmp/main --opening 2,3,5                  # opens with these, in place of 3, 5, 7
     tmp/main -t Crow=warn --watch Crow        # lists one teacher's lessons, and shows its best
     tmp/main --watch Parrot --planet 3        # shows just that lesson
 
@@ -18,8 +19,9 @@ saves no cloth, if no lesson succeeds within `--years` (1,000 by default) and no
 for a wrong option, and with 3 if it can't write.
 
 Every year of every lesson is kept in memory, so 10,000 pupils take about 1 GB, and so do 100,000
-years in which nobody learns. The cloth grows by about 12 KB for each light-year, and more in a storm.
-Past a few hundred light-years, a browser has trouble playing it.
+years in which nobody learns. A high opening makes lessons longer: with 983,991,997, those pupils take
+3 GB. The cloth grows by about 12 KB for each light-year, and more in a storm. Past a few hundred
+light-years, a browser has trouble playing it.
 
 ## The game
 Each side sends one number a year. Earth sends either a prime, or a correction: a rectangle that
@@ -31,6 +33,11 @@ taste. It answers with numbers that fit its theory, further and further ahead.
 
 A **teacher** is a set of habits: `repeat`, `plod`, `leap`, `warn`, `correct` and `triage`. Six
 teachers always compete, and some mixes beat them all.
+
+Every teacher begins with the same **opening**, which is 3, 5, 7 unless `--opening` gives three
+different primes below 1000, in rising order. Its habits carry on from the third, but `warn` always
+begins at 9. If the opening passes over a prime, as 3,7,13 does, Earth rests a year at each gap.
+Otherwise the pupil would conclude that 5 and 11 aren't prime.
 
 A **lesson succeeds** when Earth has heard three primes that it never sent, from a pupil who by then
 believed in the primes. Teachers rank by how many pupils they taught, and then by how quickly. A
@@ -60,14 +67,17 @@ key at the top.
   the borders match.
 
 ## What's proved, and what's tested
-Proved, for any habits, pupil, distance and static:
+Proved, for any habits, opening, pupil, distance and static:
 - **Nobody acts on a message before it arrives.** Each side hears nothing until light has had time to
   cross, and then just what the other sent that long ago, or static. All that it sends, and all that
   the pupil believes, is what a new teacher or pupil would from those years' hearing alone.
 - **Every teacher faces the same pupils and the same static.** Each teacher stands once, with one
-  lesson for each planet, which comes from its own habits and that planet and nothing else. Static
-  depends only on the planet, the year and the direction. The pupil starts fresh, and behaves the
-  same for two teachers until a signal in which they differ has had time to reach it.
+  lesson for each planet, which comes from its own habits, the opening and that planet, and nothing
+  else. Static depends only on the planet, the year and the direction. The pupil starts fresh, and
+  behaves the same for two teachers until a signal in which they differ has had time to reach it.
+- **Every teacher has the same opening.** Each lesson begins with its three primes, with a year's rest
+  just where they pass over another, and nothing else is sent in between. A list of numbers is
+  accepted as an opening just if it's three rising primes below 1000.
 - **A lesson succeeds only with three different primes,** each sent by a pupil whose theory was right,
   heard on Earth, and never sent by Earth up to then. Every such prime is counted, and the lesson ends
   in the year of the third. It fails only if the last year allowed has passed without a third.
@@ -100,6 +110,8 @@ Only tested:
   captions and banners with the lesson, year by year, and check its key, its tiles and its hem. They
   work out the animation's timing, and the roller's place in the window, from its numbers, and don't
   play it in a browser.
+- How `--opening` is read into numbers, what's said of a wrong one, and that naming 3,5,7 changes only
+  the first line.
 - That the options reach the tournament, and that the chosen lesson is the one that's told and saved.
 - Which teacher and planet `--watch` and `--planet` choose, that they leave the standings alone, the
   order of the rows, and that a failed lesson's story and cloth never call it a success.
