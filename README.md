@@ -69,41 +69,41 @@ key at the top.
 ## What's proved, and what's tested
 Proved, for any habits, opening, pupil, distance and static:
 - **Nobody acts on a message before it arrives.** Each side hears nothing until light has had time to
-  cross, and then just what the other sent that long ago, or static. All that it sends, and all that
-  the pupil believes, is what a new teacher or pupil would from those years' hearing alone.
-- **Every teacher faces the same pupils and the same static.** Each teacher stands once, with one
-  lesson for each planet, which comes from its own habits, the opening and that planet, and nothing
-  else. Static depends only on the planet, the year and the direction. The pupil starts fresh, and
-  behaves the same for two teachers until a signal in which they differ has had time to reach it.
-- **Every teacher has the same opening.** Each lesson begins with its three primes, with a year's rest
-  just where they pass over another, and nothing else is sent in between. A list of numbers is
-  accepted as an opening just if it's three rising primes below 1000.
-- **A lesson succeeds only with three different primes,** each sent by a pupil whose theory was right,
-  heard on Earth, and never sent by Earth up to then. Every such prime is counted, and the lesson ends
-  in the year of the third. It fails only if the last year allowed has passed without a third.
-- **A pupil believes the simplest theory that fits.** Its facts are just what it has heard, and what
-  unbroken runs have passed over. Its theory fits them all, no other rule with the exceptions that it
-  would need is simpler to that pupil, and its answers fit its theory. The proof takes the ten rules
-  and the measure of simplicity as given. That they match their wording is only tested.
-- **No teacher misleads.** What it sends as a prime is one, what it corrects isn't, and it never passes
-  over a prime in an unbroken run. So a pupil is right about every number that it has heard, and about
-  each exception that it makes.
+  cross, and then just what the other sent that long ago, or static. What a side sends, and what the
+  pupil believes, depend on the other side only through what has been heard so far.
+- **Every teacher faces the same pupils and the same static.** Each teacher gives one lesson on each
+  planet, to a pupil who starts fresh, and no lesson affects another. Static depends only on the
+  planet, the year and the direction.
+- **Every teacher has the same opening.** Each lesson begins with the opening's three primes, with
+  nothing between them but a year's rest wherever they skip a prime. Any three rising primes below
+  1000 are accepted as an opening, and no other numbers are.
+- **A lesson succeeds only with three different primes.** A prime counts if the pupil's theory was
+  right when it sent it, Earth heard it, and Earth hadn't sent it by the year that it arrived. Every
+  such prime is counted, and the lesson ends when the third arrives. It fails only if `--years` runs
+  out first.
+- **A pupil believes the simplest theory that fits what it knows,** and its answers fit that theory.
+  It knows what it has heard and, if it hears 7 and then 11 with no static or silence between them,
+  that 8, 9 and 10 aren't Earth's. It knows nothing else. "Simplest" goes by that pupil's own taste,
+  among ten rules, each with the exceptions that it would need.
+- **No teacher misleads.** What it sends as a prime is one, what it corrects isn't, and whenever it
+  jumps over a prime, it rests a year first. So a pupil is right about every number that it has heard,
+  and about each exception that it makes.
 - **The standings** go by the fewest failures, and then by the fewest years.
-- **The lesson chosen as the quickest** is one that the teacher named gave in the tournament, and no
-  lesson's third prime reached Earth sooner. A tie goes to the higher teacher, and then to the earlier
-  planet.
+- **The quickest lesson** is one that the teacher named really gave, and no other succeeded sooner. A
+  tie goes to the higher teacher, and then to the earlier planet.
 - **The lessons kept for watching** are the very ones that the standings counted: all those of the
   teacher and planet chosen, and no others. The one chosen to be shown is the quickest of them or, if
   all failed, has the most primes found. A tie goes to the earlier row.
 - **The years chosen for a cloth** leave out no change of theory and no prime found. A success keeps
-  them all, and a failure stops as "Watching a lesson" says.
-- **The time allowed for a cloth** is two minutes at most, and one that can be printed in that time at
-  1.5 seconds a year keeps that pace.
-- **The look chosen for each square** of the pupil's border is ours if its theory is right. If it's
-  wrong, the large square's differs.
+  all its years, and a failure stops as "Watching a lesson" says.
+- **The time allowed for a cloth** is two minutes at most. It's printed at 1.5 seconds a year, unless
+  the years and the hem together would then take longer than that.
+- **The shapes and colors chosen for the pupil's border** match ours while its theory is right. While
+  it's wrong, the large square differs.
 
-The proofs are about runs that finish. They don't rule out running out of memory, and overflow and
-indexes are checked as the program runs. Nor do they say that any lesson will succeed.
+The proofs are about runs that finish. They don't say how long a run takes, that it fits in memory,
+or that any lesson will succeed. Overflow and indexes are checked as the program runs. The last three
+rules are proved of what's chosen for the cloth, and drawing it is only tested.
 
 Only tested:
 - The cloth as it's drawn. Tests read the SVG back, and compare its borders, ribbons, stamps, cracks,
@@ -115,6 +115,7 @@ Only tested:
 - That the options reach the tournament, and that the chosen lesson is the one that's told and saved.
 - Which teacher and planet `--watch` and `--planet` choose, that they leave the standings alone, the
   order of the rows, and that a failed lesson's story and cloth never call it a success.
+- That the ten rules mean what their wording says, and how a pupil scores a theory's simplicity.
 - What each habit sends, when a pupil answers and how far ahead, and how often static strikes.
 - The quick test for primes that one of the wrong rules uses, and that a teacher tries on an answer
   before correcting it. Nothing that's proved above depends on its being right.
