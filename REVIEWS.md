@@ -33,3 +33,36 @@ README.md names both gaps, so I don't count them as bugs.
 - Cloths in Chromium, both playing and with reduced motion, for 2,3,5, for 2,499,997 and for
   983,991,997. The roller stayed in view, even on a lesson of 928 years.
 - 10,000 pupils, and 100,000 years in storms of 80% to 100%. None took over 43 s or 1.5 GB.
+
+## 2027-01-07, at a8e3ba5
+A second look at the same code, where the first didn't look. One more bug, also of speed. I found no
+wrong answer and no lost data.
+
+### Bug: a teacher who only warns takes 12 minutes over a million years
+- **Input:** `tmp/main -t Crow=warn --years 1000000`. Crow is README.md's own example. It teaches
+  nobody in the usual 1,000 years, so a user may well give it longer. NOTES.md puts no limit on years.
+- **Right answer:** the same standings and cloth, in seconds, as test/long.sh asks of lessons that
+  drag on. `--static 60 --years 1000000`, where three lessons also run to the end, takes 17 s.
+- **What it did:** it printed nothing for 713 s, and then finished, having used 1.4 GB. The time grows
+  much faster than the years: 12 s for 100,000, and 93 s for 300,000. A scratch build gave the same
+  standings and cloth for the million in 36 s. Up to three other runs shared the four cores.
+- It isn't the distant planet's bug again. The scratch build that sped this up changed other code.
+
+### For the owner to decide
+- **Should the cloth fit a small laptop's window?** NOTES.md promises only a window of 900 pixels. In
+  Chromium with a page of 1366 by 650, the roller is on the bottom edge, and the banner with the
+  pupil's current theory is below it, out of sight. The page can't be scrolled while it plays. The
+  captions at the side still give each change of theory.
+
+### What I tried
+- A model of the game in Python, given only each pupil's name, taste and static, against 1,000 random
+  runs (32,000 lessons). The tables, stories and exit codes all agreed. On the 832 cloths, so did the
+  captions of theories, primes found, corrections, first answers and static.
+- All 63 mixes of habits for 100,000 years with 12 pupils: with the usual options, at one light-year
+  with no static, and with 983,991,997. Only `warn` by itself took over a second.
+- Measuring the text of 85 cloths in Chromium, one with a long Japanese name. No caption, banner or
+  hem was cut off, and no captions overlapped. Also a cloth inside another page, as an `img` and as an
+  `object`, and in narrow windows.
+- A save that's cut short, which exits with 3 and leaves the old cloth whole. Saving to a named pipe,
+  through a dangling link, over a private file, and under very long names and ones that aren't UTF-8.
+- Options given twice (the last wins), negative and huge seeds, and numbers such as 4.2, 1,000 and 15%.
