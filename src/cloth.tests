@@ -309,6 +309,14 @@ test "the roller and its banner stay in a 900-pixel window, below what has just 
   }
 }
 
+// From the top of the roller to the end of the fringe under its banner.
+const roller_height = 112.0
+
+test "the banner is in view on a small laptop" {
+  cloth = cloth_of(41)
+  expect cloth.roller_in_window(cloth.printing_ms() / 2.0) + roller_height <= 650.0
+}
+
 test "the view rests on the hem, and the finished cloth is left whole" {
   cloth = cloth_of(each(41, 300))
   rewind = try cloth.elements.first_where(each => each.get("class") == "rewind")
