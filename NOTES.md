@@ -1,10 +1,7 @@
 # Notes
 
 ## Open questions
-- What should Earth send if `--opening` passes over a prime, as 3,7,13 does? In three years running,
-  it would tell the pupil that 5 and 11 aren't prime, against rule 5. So Earth rests a year at each
-  such gap, as `leap` does, and the opening takes four or five years. Refusing such openings would
-  keep the rule too.
+None.
 
 ## Rules that must always hold
 1. Nobody acts on a message before it arrives.
@@ -20,6 +17,8 @@
 9. A failed lesson is never shown as a success.
 10. Every teacher in a run has the same opening.
 11. Naming the usual opening, `--opening 3,5,7`, changes only the first line of the output.
+12. While a cloth is printing, the roller and its banner are in view in any page at least 600 pixels
+    high.
 
 ## Other rules
 - "Never told" means never sent by Earth, heard or not, by the year that the prime came back. A lucky
@@ -54,7 +53,9 @@
   that it failed, after how many years, and what the pupil believed at the end. A prime is found in
   the year that it reaches Earth.
 - A year takes 1.5 seconds to print, unless the cloth would then take over two minutes, in which case
-  it's printed in 114 seconds. The roller stays in view in a 900-pixel window.
+  it's printed in 114 seconds.
+- The roller settles 620 pixels down the page, or 140 above its bottom if that's higher. The cloth
+  isn't scaled to fit, so a narrow page has to be scrolled sideways.
 - After the printing, the view rests on the hem and goes back to the head. That takes 6 seconds, or
   what's left of the two minutes. Until then, the page can't be scrolled down.
 - A year has one caption, and a change of theory comes first, but a prime found is always captioned too.

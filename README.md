@@ -54,9 +54,10 @@ or prime found, or at `--years` if that's sooner, and its hem says how the lesso
 
 ## Reading the cloth
 Open it in a browser. The view follows the roller, rests on the hem, and goes back to the head, all
-within two minutes. Then you can scroll through the whole cloth. If your system asks for reduced
-motion, you get the finished cloth at once. Time runs downward, with Earth on the left, and there's a
-key at the top.
+within two minutes. Then you can scroll through the whole cloth. The roller, its banner and then the
+hem stay in view in any page that's at least 600 pixels high. If your system asks for reduced motion,
+you get the finished cloth at once. Time runs downward, with Earth on the left, and there's a key at
+the top.
 
 - Signals are ribbons across the indigo: gold and orange from Earth, red for corrections, green from
   the pupil, and white for the primes that it found. A ribbon that ends in cracks was lost to static.
@@ -108,8 +109,9 @@ rules are proved of what's chosen for the cloth, and drawing it is only tested.
 Only tested:
 - The cloth as it's drawn. Tests read the SVG back, and compare its borders, ribbons, stamps, cracks,
   captions and banners with the lesson, year by year, and check its key, its tiles and its hem. They
-  work out the animation's timing, and the roller's place in the window, from its numbers, and don't
-  play it in a browser.
+  work out the animation's timing, and the roller's place in the window, from its numbers. If Chromium
+  is installed, a script also plays three cloths in it, in pages from 600 to 900 pixels high, and
+  checks that the roller, the banner and the hem are in view. No other browser is tried.
 - How `--opening` is read into numbers, what's said of a wrong one, and that naming 3,5,7 changes only
   the first line.
 - That the options reach the tournament, and that the chosen lesson is the one that's told and saved.

@@ -43,16 +43,18 @@ pub fn svg(teacher: Entrant, lesson: Lesson) -> Text {
   teaches = if lesson.has_succeeded() { "teaches" } else { "fails to teach" }
 
   // While it plays, the page is cut to the window's height. Otherwise, somebody who had scrolled
-  // down and then reloaded it would be left looking at blank paper.
+  // down and then reloaded it would be left looking at blank paper. A very short page grows
+  // instead, to make room for the roller, and has spare paper so that growing doesn't magnify it.
+  paper_height = max(page_height, press.full_view)
   page: Html = """
-    <svg xmlns="http://www.w3.org/2000/svg" width="{page_width}" height="{page_height}" viewBox="0 0 {page_width} {page_height}" preserveAspectRatio="xMinYMin slice" font-family="Georgia, 'Liberation Serif', serif" class="page" style="--share:{pace.share()};animation-duration:{pace.end_ms()}ms">
+    <svg xmlns="http://www.w3.org/2000/svg" width="{page_width}" height="{page_height}" viewBox="0 0 {page_width} {paper_height}" preserveAspectRatio="xMinYMin slice" font-family="Georgia, 'Liberation Serif', serif" class="page" style="--share:{pace.share()};--full-view:{press.full_view}px;animation-duration:{pace.end_ms()}ms">
     <title>Nine Is Not Prime: {teacher.name} {teaches} {lesson.pupil.name}</title>
     {press.style}<defs>
     <clipPath id="sky"><rect x="{-sky_edge}" width="{2 * sky_edge}" height="{length}"/></clipPath>
     {textures()}
     {pattern.textures()}
     {stamps.definitions()}</defs>
-    <rect width="{page_width}" height="{page_height}" fill="{paper}"/>
+    <rect width="{page_width}" height="{paper_height}" fill="{paper}"/>
     {press.follow(cloth, margin + head_height, pace)}
     </svg>
 

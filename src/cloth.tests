@@ -268,13 +268,15 @@ test "nothing shows before the roller reaches it, and each stamp opens as the ro
   for rule in [
     ".roller \{ animation: roll linear }",
     "roll \{ from \{ transform: translateY(0) } to \{ transform: translateY(var(--bottom)) } }",
-    ".page:not(:has(.roller)) :is(.feed, .rewind, .opens, .settles) \{ animation-name: none }",
-    ".page \{ animation-name: fit }",
-    "fit \{ from, to \{ max-height: 100vh } }",
+    ".page:not(:has(.roller)) :is(.lift, .feed, .rewind, .opens, .settles) \{ animation-name: none }",
+    ".page \{ animation-name: fit; --lift: min(0px, 100vh - var(--full-view)) }",
+    "fit \{ from, to \{ min-height: min(100vh, var(--full-view)); max-height: 100vh } }",
+    ".lift \{ animation: lift linear }",
+    "lift \{ to \{ transform: translateY(var(--lift)) } }",
     ".feed \{ animation: feed linear }",
-    "feed \{ to \{ transform: translateY(var(--fed)) } }",
+    "feed \{ from \{ transform: translateY(var(--lift)) } to \{ transform: translateY(calc(var(--lift) + var(--fed))) } }",
     ".rewind \{ animation: rewind ease-in-out }",
-    "rewind \{ from, 75% \{ transform: translateY(var(--fed)) } }",
+    "rewind \{ from, 75% \{ transform: translateY(calc(var(--lift) + var(--fed))) } }",
     ".banner \{ animation-name: show }",
     "show \{ from, to \{ opacity: 1 } }",
     ".opens \{ animation: open calc(2.8s * var(--share)) ",
@@ -305,7 +307,7 @@ test "no cloth takes over two minutes, and a shorter one keeps its pace" {
 test "the roller and its banner stay in a 900-pixel window, below what has just been printed" {
   cloth = cloth_of(each(2, 5, 41, 76, 300))
   for step in 0..=100 {
-    expect 150.0 < cloth.roller_in_window(cloth.printing_ms() * F64(step) / 100.0) < 650.0
+    expect 150.0 < cloth.roller_in_window(cloth.printing_ms() * F64(step) / 100.0, 900.0) < 650.0
   }
 }
 
@@ -314,7 +316,20 @@ const roller_height = 112.0
 
 test "the banner is in view on a small laptop" {
   cloth = cloth_of(41)
-  expect cloth.roller_in_window(cloth.printing_ms() / 2.0) + roller_height <= 650.0
+  expect cloth.roller_in_window(cloth.printing_ms() / 2.0, 650.0) + roller_height <= 650.0
+}
+
+test "the roller and its banner stay in view in any window from 600 pixels, on any length of cloth" {
+  cloth = cloth_of(each(2, 3, 4, 41, 77, 300))
+  for window in 600..=1000 by 25 {
+    lowest = cloth.height_in_window(F64(window)) - roller_height
+
+    // The view starts to move in the first few seconds, so the moments are closer together there.
+    for step in 0..=20 {
+      ms = cloth.printing_ms() * (F64(step) / 20.0).powi(3)
+      expect 150.0 < cloth.roller_in_window(ms, F64(window)) <= lowest
+    }
+  }
 }
 
 test "the view rests on the hem, and the finished cloth is left whole" {
@@ -437,7 +452,10 @@ test "neither the page nor the sky's outline crops the lesson" {
   page = cloth.elements[0]
   width = viewer.float(page.get("width"))
   height = viewer.float(page.get("height"))
-  expect page.get("viewbox") == "0 0 {width} {height}"
+
+  // The scale stays at 1, even while a short page has grown to make room for the roller.
+  expect page.get("viewbox") == "0 0 {width} {max(height, cloth.height_in_window(2000.0))}"
+  expect page.get("preserveaspectratio") == "xMinYMin slice"
   expect cloth.stamps().all(stamp => page.x < stamp.x < page.x + width and 0.0 < stamp.y < height)
 
   clip = cloth.elements.find_where(each => each.get("id") == "sky") else panic("there's no outline")

@@ -63,21 +63,31 @@ pub fn roller(lesson: Lesson, pace: Pace) -> Html {
     """
 }
 
-// How far down the window the roller comes. With its banner, it then fits a window of 900 pixels,
-// even if the browser's toolbars take some of them.
+// How far down the window the roller comes, if there's room.
 const eye_level = 620
 
+// What has to fit below eye level: the roller, its banner and fringe, and perhaps a scroll bar.
+const clearance = 140
+
+// In a window that's shorter than this, the style lifts the cloth by the difference.
+pub const full_view = eye_level + clearance
+
+// The roller and its banner stay in view in any window that's at least this high.
+const shortest_view = 600
+
 // Feeds the cloth upward from when the roller reaches eye level, so that the roller stays there.
-// It ends where it began, since a reader can't scroll to what's above the page. The roller starts
-// at `start`, from the top of the page.
+// Any lift comes just before that, in time for the shortest view. The cloth ends where it began,
+// since a reader can't scroll to what's above the page. The roller starts at `start`, from the top
+// of the page.
 pub fn follow(cloth: Html, start: Int, pace: Pace) -> Html {
-  require start <= eye_level <= start + pace.length
+  require start <= shortest_view - clearance, eye_level <= start + pace.length
 
   lead = eye_level - start
-  from = pace.ms_at(lead)
-  until = pace.printing_ms
+  lifting = pace.ms_at(shortest_view - clearance - start)
+  feeding = pace.ms_at(lead)
+  resting = pace.printing_ms
   """
-    <g class="feed" style="--fed:{lead - pace.length}px;animation-delay:{from}ms;animation-duration:{until - from}ms"><g class="rewind" style="animation-delay:{until}ms;animation-duration:{pace.end_ms() - until}ms">
-    {cloth}</g></g>
+    <g class="lift" style="animation-delay:{lifting}ms;animation-duration:{feeding - lifting}ms"><g class="feed" style="--fed:{lead - pace.length}px;animation-delay:{feeding}ms;animation-duration:{resting - feeding}ms"><g class="rewind" style="animation-delay:{resting}ms;animation-duration:{pace.end_ms() - resting}ms">
+    {cloth}</g></g></g>
     """
 }

@@ -222,13 +222,34 @@ fn Cloth.roller_at(self, ms: F64) -> F64 {
 
 pub fn Cloth.printing_ms(self) -> F64 { @elements[@roller()].styled("animation-duration", "ms") }
 
-// How far down the window the roller is while it prints, if nobody scrolls.
-pub fn Cloth.roller_in_window(self, ms: F64) -> F64 {
-  at = @elements.find_where(each => each.get("class") == "feed") else panic("it isn't fed")
-  feed = @elements[at]
-  expect at < @roller() < feed.end
-  done = (ms - feed.styled("animation-delay", "ms")) / feed.styled("animation-duration", "ms")
-  @roller_at(ms) + if 0.0 <= done <= 1.0 { done * feed.styled("--fed", "px") } else { 0.0 }
+// The group of this class, which moves the roller along with the cloth.
+fn Cloth.mover(self, class: Str) -> read Element {
+  at = @elements.find_where(each => each.get("class") == class) else panic("there's no {class}")
+  expect at < @roller() < @elements[at].end
+  @elements[at]
+}
+
+// The share of its animation that has played, which is below 0 before it and above 1 after it.
+fn Element.progress(self, ms: F64) -> F64 {
+  (ms - @styled("animation-delay", "ms")) / @styled("animation-duration", "ms")
+}
+
+// How far down a window of this height the roller is while it prints, if nobody scrolls.
+pub fn Cloth.roller_in_window(self, ms: F64, window: F64) -> F64 {
+  lift = min(0.0, window - @elements[0].styled("--full-view", "px"))
+  feed = @mover("feed")
+  lifted = @mover("lift").progress(ms)
+  fed = feed.progress(ms)
+  var y = @roller_at(ms)
+  if 0.0 <= lifted < 1.0 { y += lifted * lift }
+  if 0.0 <= fed <= 1.0 { y += lift + fed * feed.styled("--fed", "px") }
+  y
+}
+
+// How much of a window of this height the page covers while it plays.
+pub fn Cloth.height_in_window(self, window: F64) -> F64 {
+  page = @elements[0]
+  min(window, max(float(page.get("height")), page.styled("--full-view", "px")))
 }
 
 // How long the roller takes to pass a year.

@@ -20,6 +20,12 @@ function check(name, page) {
   const banner = roller.children[1];
   const hem = [...cloth.querySelectorAll("text")].find(text => /failed after|Nobody told/.test(text.textContent))
     .parentNode.closest("g[transform]");
+
+  // An animation that ended while the page waited for its turn wouldn't be listed, so start afresh.
+  const style = cloth.querySelector("style");
+  style.remove();
+  roller.getBoundingClientRect();
+  cloth.querySelector("title").after(style);
   const animations = cloth.getAnimations();
   const end = element => element.getAnimations()[0].effect.getComputedTiming().endTime;
   const printing = end(roller), playing = end(cloth.documentElement);
