@@ -625,3 +625,12 @@ test "the saved cloth is of a lesson with the chosen opening" with scenarios {
     expect outcome.exit_code == 0 and read_file("cloth.svg") == cloth.svg(best.teacher, best.lesson)
   })
 }
+
+test "a cloth that's too large to play is saved, without the advice to open it" with scenarios {
+  with_tool(() => {
+    outcome = run_command("--pupils 1 --static 99 --years 5000 --watch Hare")
+    expect outcome.exit_code == 0 and read_file("cloth.svg")?.ends_with("</svg>\n") == true
+    expect outcome.stderr
+      == "The cloth is in cloth.svg. It is 51 MB, so a browser may not play it.\n"
+  })
+}
