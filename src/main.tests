@@ -1,5 +1,5 @@
 // These tests run the real main on a simulated machine.
-import server/scenarios { CommandResult, read_file, run_command, write_file }
+import server/scenarios { CommandResult, read_file, read_file_bytes, run_command, write_file }
 import ./lesson { teach }
 import ./tournament { Triumph }
 import ./viewer { Cloth }
@@ -632,5 +632,42 @@ test "a cloth that's too large to play is saved, without the advice to open it" 
     expect outcome.exit_code == 0 and read_file("cloth.svg")?.ends_with("</svg>\n") == true
     expect outcome.stderr
       == "The cloth is in cloth.svg. It is 51 MB, so a browser may not play it.\n"
+  })
+}
+
+// What's said has to suit the file that was really saved.
+fn expect_fair_advice(outcome: CommandResult, path: Str) {
+  expect outcome.exit_code == 0
+  size = (read_file_bytes(path) else panic("nothing was saved")).size
+  advice = outcome.stderr.strip_prefix("The cloth is in {path}. ") else panic("it isn't named")
+  if size <= 5_000_000 {
+    expect advice == "Open it in a browser.\n"
+  } else {
+    millions = (F64(size) / 1e6).round()
+    expect advice == "It is {millions} MB, so a browser may not play it.\n"
+  }
+}
+
+test "the advice suits the cloth's size, however the lesson was chosen" with scenarios {
+  distance = each(5, 600)
+  (choice, path) = each(("", "cloth.svg"), ("--watch Hare -o a.svg", "a.svg"))
+  with_tool(() => {
+    expect_fair_advice(run_command("--pupils 1 --years 2000 -d {distance} {choice}"), path)
+  })
+}
+
+// Saves a cloth of this many bytes, most of whose characters take two.
+fn save_bytes(size: Int) -> u8 {
+  svg = "×".repeat(size / 2) + " ".repeat(size % 2)
+  save(svg, cli.read<Options>(program)) catch _ { return 3 }
+  0
+}
+
+test "the advice changes just past five million bytes, and gives the nearest million"
+    with scenarios {
+  size = 500_000 * each(1, 10, 11, 12, 21) + each(-1, 0, 1)
+  scenarios.run(() => save_bytes(size), autostart: false, () => {
+    expect_fair_advice(run_command(""), "cloth.svg")
+    expect read_file_bytes("cloth.svg")?.size == size
   })
 }
