@@ -62,5 +62,6 @@ None.
 - The key to the colors and shapes is at the cloth's head, above the title.
 - A block that would have over 169 tiles, or over 23 along a side, is drawn with 8 columns, and
   8 rows at most.
+- A large cloth's size is given to the nearest million bytes, with a half rounded up, and no comma.
 - The cloth replaces any file of that name. If no lesson succeeds and none is watched, an older cloth
   is left alone.

@@ -21,7 +21,8 @@ for a wrong option, and with 3 if it can't write.
 Every year of every lesson is kept in memory, so 10,000 pupils take about 1 GB, and so do 100,000
 years in which nobody learns. A high opening makes lessons longer: with 983,991,997, those pupils take
 3 GB. The cloth grows by about 12 KB for each light-year, and more in a storm. Past a few hundred
-light-years, a browser has trouble playing it.
+light-years, a browser has trouble playing it. A cloth of over 5,000,000 bytes is still saved whole,
+but the program gives its size and warns that it may not play.
 
 ## The game
 Each side sends one number a year. Earth sends either a prime, or a correction: a rectangle that
@@ -115,6 +116,7 @@ Only tested:
 - How `--opening` is read into numbers, what's said of a wrong one, and that naming 3,5,7 changes only
   the first line.
 - That the options reach the tournament, and that the chosen lesson is the one that's told and saved.
+- The warning about a large cloth, and the size that it gives.
 - Which teacher and planet `--watch` and `--planet` choose, that they leave the standings alone, the
   order of the rows, and that a failed lesson's story and cloth never call it a success.
 - That the ten rules mean what their wording says, and how a pupil scores a theory's simplicity.

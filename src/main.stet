@@ -12,6 +12,8 @@ import ./tournament { Entrant }
 import ./watch { Focus }
 
 const program = "nine"
+const megabyte = 1_000_000
+const max_playable_bytes = 5 * megabyte
 
 // This isn't a u32, whose own range check would tell the user that 0 is allowed.
 type Count = Int where it >= 1, "must be at least 1", it <= u32.max_value(), "is too large"
@@ -69,7 +71,12 @@ fn run(options: Options, entrants: [Entrant], opening: Opening, focus: Focus?) -
 fn save(svg: Str, options: Options) {
   path: Path = if options.out is some(file) { file.path() } else { "cloth.svg" }
   io.save_or_print(path, add => add(svg))
-  Log.line("The cloth is in {path}. Open it in a browser.")
+  if svg.size > max_playable_bytes {
+    megabytes = (svg.size + megabyte / 2) / megabyte
+    Log.line("The cloth is in {path}. It is {megabytes} MB, so a browser may not play it.")
+  } else {
+    Log.line("The cloth is in {path}. Open it in a browser.")
+  }
 }
 
 fn heading(options: Options, opening: Opening) -> Text {

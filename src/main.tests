@@ -626,12 +626,64 @@ test "the saved cloth is of a lesson with the chosen opening" with scenarios {
   })
 }
 
+test "a cloth from a hundred light-years is small enough to open" with scenarios {
+  with_tool(() => {
+    outcome = run_command("--pupils 2 -d 100")
+    expect outcome.exit_code == 0
+    expect outcome.stderr == "The cloth is in cloth.svg. Open it in a browser.\n"
+    expect outcome.stdout == """
+      Nine Is Not Prime: 2 pupils, 100 light-years away, 15% static, seed 8
+
+         Teacher  Habits        Taught  Mean years  Quickest  Stale corrections
+      1  Worrier  repeat+warn      2/2       250.5       248           46 of 51
+      2  Hare     leap+correct     2/2       264.5       254                  -
+      3  Tutor    plod+triage      2/2       285.5       283                  -
+      4  Plodder  plod             2/2       286.5       285                  -
+      5  Parrot   repeat           2/2       321.5       315                  -
+      6  Pedant   correct          2/2       594.5       420         182 of 197
+
+      Quickest lesson: Worrier taught Shodok in 248 years.
+        Year 100  every number there is
+        Year 101  the odd numbers
+        Year 103  the odd numbers, except 9
+        Year 108  odd numbers in waltz time: three beats and a rest
+        Year 121  odd numbers that aren't square, except 15
+        Year 131  odd numbers that aren't square, except 15 and 21
+        Year 132  odd numbers that aren't square, except 15, 21 and 27
+        Year 146  the primes
+      Shodok sent back 479, 487 and 491, which Earth had never sent.
+
+      """
+  })
+}
+
 test "a cloth that's too large to play is saved, without the advice to open it" with scenarios {
   with_tool(() => {
     outcome = run_command("--pupils 1 --static 99 --years 5000 --watch Hare")
     expect outcome.exit_code == 0 and read_file("cloth.svg")?.ends_with("</svg>\n") == true
     expect outcome.stderr
       == "The cloth is in cloth.svg. It is 51 MB, so a browser may not play it.\n"
+    expect outcome.stdout == """
+      Nine Is Not Prime: 1 pupil, 5 light-years away, 99% static, seed 8
+
+         Teacher  Habits        Taught  Mean years  Quickest  Stale corrections
+      1  Parrot   repeat           0/1           -         -                  -
+      1  Plodder  plod             0/1           -         -                  -
+      1  Pedant   correct          0/1           -         -                  -
+      1  Hare     leap+correct     0/1           -         -                  -
+      1  Worrier  repeat+warn      0/1           -         -             3 of 5
+      1  Tutor    plod+triage      0/1           -         -                  -
+
+      Teacher  Planet  Pupil   Understood  Years  Found  Last theory
+      Hare          1  Shodok           -      -      0  the odd numbers, except 64035
+
+      Watching: Hare had not taught Shodok after 5000 years.
+        Year 201  every number there is
+        Year 4320  the odd numbers, except 64035
+      Shodok sent back no prime that counted.
+      The cloth stops at year 4340.
+
+      """
   })
 }
 
