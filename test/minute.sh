@@ -32,3 +32,29 @@ Quickest lesson: Hare taught Drura in 52028 years.
 Drura sent back 211, 223 and 227, which Earth had never sent.
 The cloth is in /dev/null. It is 330 MB, so a browser may not play it.
 OUTPUT
+
+check_run -t Crow=warn --years 1000000 <<'OUTPUT'
+Nine Is Not Prime: 12 pupils, 5 light-years away, 15% static, seed 8
+
+   Teacher  Habits        Taught  Mean years  Quickest     Stale corrections
+1  Plodder  plod           12/12        46.7        41                     -
+2  Tutor    plod+triage    12/12        46.9        40              56 of 71
+3  Hare     leap+correct   12/12        56.6        41             81 of 106
+4  Worrier  repeat+warn    12/12        58.9        44             87 of 107
+5  Pedant   correct        12/12        64.5        44             66 of 152
+6  Parrot   repeat         12/12       131.3       122                     -
+7  Crow     warn            0/12           -         -  10199305 of 10199326
+
+Quickest lesson: Tutor taught Palix in 40 years.
+  Year   5  every number there is
+  Year   6  the odd numbers
+  Year   8  odd numbers in waltz time: three beats and a rest
+  Year  10  three, and the neighbors of the sixes
+  Year  15  three, and the neighbors of the sixes, except 35
+  Year  21  three, and the neighbors of the sixes, except 35 and 49
+  Year  22  numbers that won't lie in two, three or five rows, except 49
+  Year  28  numbers that won't lie in seven rows or fewer
+  Year  33  the primes
+Palix sent back 173, 179 and 191, which Earth had never sent.
+The cloth is in /dev/null. Open it in a browser.
+OUTPUT
