@@ -9,9 +9,7 @@ pub spec fn has_no_divisor(number: Int) -> Bool {
 // they make no rectangle.
 pub fn fewest_rows(number: Int) -> Int? {
   claim if result is some(rows) { 2 <= rows < number and number % rows == 0 }
-  claim if result is none {
-    every divisor in 2..number { number % divisor != 0 }
-  }
+  claim every divisor in 2..(result else number) { number % divisor != 0 }
 
   var rows = 2
   while rows <= number / rows {
