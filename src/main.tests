@@ -723,3 +723,34 @@ test "the advice changes just past five million bytes, and gives the nearest mil
     expect read_file_bytes("cloth.svg")?.size == size
   })
 }
+
+test "a planet thousands of light-years away is taught" with scenarios {
+  with_tool(() => {
+    outcome = run_command("--pupils 2 --distance 2500 --years 20000")
+    expect outcome.exit_code == 0
+    expect outcome.stderr
+      == "The cloth is in cloth.svg. It is 31 MB, so a browser may not play it.\n"
+    expect outcome.stdout == """
+      Nine Is Not Prime: 2 pupils, 2,500 light-years away, 15% static, seed 8
+
+         Teacher  Habits        Taught  Mean years  Quickest  Stale corrections
+      1  Hare     leap+correct     2/2      5063.0      5054                  -
+      2  Worrier  repeat+warn      2/2      5170.0      5167         893 of 898
+      3  Parrot   repeat           2/2      5241.5      5241                  -
+      4  Plodder  plod             2/2      5350.0      5348                  -
+      4  Tutor    plod+triage      2/2      5350.0      5348                  -
+      6  Pedant   correct          2/2     13026.5     10020       4677 of 4692
+
+      Quickest lesson: Hare taught Shodok in 5054 years.
+        Year 2500  every number there is
+        Year 2501  the odd numbers
+        Year 2505  the odd numbers, except 21
+        Year 2506  three, and the neighbors of the sixes, except 25
+        Year 2510  three, and the neighbors of the sixes, except 25 and 49
+        Year 2514  numbers that won't lie in seven rows or fewer
+        Year 2549  the primes
+      Shodok sent back 823, 827 and 859, which Earth had never sent.
+
+      """
+  })
+}

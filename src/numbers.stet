@@ -1,4 +1,5 @@
 // What is true about numbers, whatever anybody believes.
+import ./divisors { small_primes }
 
 // The schoolbook definition, for claims.
 pub spec fn has_no_divisor(number: Int) -> Bool {
@@ -11,14 +12,19 @@ pub fn fewest_rows(number: Int) -> Int? {
   claim if result is some(rows) { 2 <= rows < number and number % rows == 0 }
   claim every divisor in 2..(result else number) { number % divisor != 0 }
 
-  var rows = 2
-  while rows <= number / rows {
+  if number < 2 { return none }
+  root = number.isqrt()
+  if small_primes.least(number, root) is some(rows) { return rows }
+  prove every divisor in 2..min(root + 1, small_primes.limit) { number % divisor != 0 }
+  for rows in small_primes.limit..root + 1 {
+    invariant every divisor in 2..min(rows, root + 1) { number % divisor != 0 }
+
     if number % rows == 0 { return rows }
-    rows += 1
   }
 
+  prove every divisor in 2..=root { number % divisor != 0 }
   prove every divisor in 2..number { number % divisor != 0 } by {
-    divisors_come_in_pairs(number, divisor, rows)
+    divisors_come_in_pairs(number, divisor, root + 1)
   }
 
   none
@@ -26,7 +32,7 @@ pub fn fewest_rows(number: Int) -> Int? {
 
 // A divisor above the square root has a partner below it, so the search can stop there.
 proof fn divisors_come_in_pairs(number: Int, divisor: Int, limit: Int) {
-  require 2 <= divisor < number, limit >= 2, limit > number / limit
+  require 2 <= divisor < number, limit >= 2, number < limit * limit
   claim if number % divisor == 0 and divisor >= limit {
     2 <= number / divisor < limit and number % (number / divisor) == 0
   }
@@ -65,3 +71,9 @@ expect fewest_rows(143) == 11
 expect prime_after(7) == 11
 expect prime_after(113) == 127
 expect is_square(121) and not is_square(120)
+
+// 131,071 is the last prime in the table, and 131,101 is the next.
+test "the search for rows carries on past the end of the table" {
+  rows = each(2, 131_063, 131_071, 131_101)
+  for columns in [131_101, 2_147_483_647] { expect fewest_rows(rows * columns) == rows }
+}
