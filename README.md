@@ -18,6 +18,9 @@ saves the quickest lesson as an animated SVG: a length of wax print that comes s
 saves no cloth, if no lesson succeeds within `--years` (1,000 by default) and none is watched, with 2
 for a wrong option, and with 3 if it can't write.
 
+Long lessons take time: about 10 seconds for `--distance 26000 --years 100000`, and 25 for
+`-t Crow=warn --years 1000000`. Beyond those, the time grows faster than the years.
+
 Every year of every lesson is kept in memory, so 10,000 pupils take about 1 GB, and so do 100,000
 years in which nobody learns. A high opening makes lessons longer: with 983,991,997, those pupils take
 3 GB. The cloth grows by about 12 KB for each light-year, and more in a storm. Past a few hundred
@@ -123,4 +126,6 @@ Only tested:
 - What each habit sends, when a pupil answers and how far ahead, and how often static strikes.
 - The quick test for primes that one of the wrong rules uses, and that a teacher tries on an answer
   before correcting it. Nothing that's proved above depends on its being right.
+- That the two long runs above take under a minute, as do such runs with every mix of habits and a
+  few pupils.
 - The printed tables, the order of teachers who tie, and that no two teachers share a name.

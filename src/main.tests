@@ -754,3 +754,36 @@ test "a planet thousands of light-years away is taught" with scenarios {
       """
   })
 }
+
+test "a teacher who only warns teaches nobody, however long it's given" with scenarios {
+  with_tool(() => {
+    outcome = run_command("--pupils 2 -t Crow=warn --years 20000")
+    expect outcome.exit_code == 0
+    expect outcome.stderr == "The cloth is in cloth.svg. Open it in a browser.\n"
+    expect outcome.stdout == """
+      Nine Is Not Prime: 2 pupils, 5 light-years away, 15% static, seed 8
+
+         Teacher  Habits        Taught  Mean years  Quickest  Stale corrections
+      1  Plodder  plod             2/2        43.5        42                  -
+      2  Tutor    plod+triage      2/2        45.5        43           10 of 12
+      3  Hare     leap+correct     2/2        46.0        43           13 of 18
+      4  Pedant   correct          2/2        60.0        56           12 of 27
+      5  Worrier  repeat+warn      2/2        60.5        58           16 of 21
+      6  Parrot   repeat           2/2       131.5       125                  -
+      7  Crow     warn             0/2           -         -     34020 of 34025
+
+      Quickest lesson: Plodder taught Shodok in 42 years.
+        Year   5  every number there is
+        Year   6  the odd numbers
+        Year   8  the odd numbers, except 9
+        Year  10  three, and the neighbors of the sixes
+        Year  13  three, and the neighbors of the sixes, except 25
+        Year  15  numbers that won't lie in two, three or five rows
+        Year  19  numbers that won't lie in two, three or five rows, except 49
+        Year  25  numbers that won't lie in seven rows or fewer
+        Year  34  the primes
+      Shodok sent back 191, 197 and 211, which Earth had never sent.
+
+      """
+  })
+}

@@ -133,8 +133,10 @@ pub fn Teacher.respond(edit self, reception: Reception) -> Signal? {
 
   if @verse.is_empty() { @is_opening = false }
 
-  // Looking for a rectangle is slow when there isn't one, so primes are let by first.
+  // Looking for a rectangle can be slow, most of all when there isn't one. So only a teacher who
+  // might send it looks, and primes are let by first.
   if not @is_opening
+      and (@habits.has(:correct) or @habits.has(:triage))
       and reception is :clear(:example(guess))
       and not miller_rabin.is_prime(guess)
       and fewest_rows(guess) is some(rows)
