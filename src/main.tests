@@ -787,3 +787,14 @@ test "a teacher who only warns teaches nobody, however long it's given" with sce
       """
   })
 }
+
+test "more pupils than memory could hold are refused" with scenarios {
+  with_tool(() => {
+    expect run_command("--pupils 4294967295") == CommandResult {
+      exit_code: 2,
+      stderr: "nine: --pupils: must be at most 100,000 (see --help)\n",
+    }
+
+    expect read_file("cloth.svg") is none
+  })
+}
