@@ -798,3 +798,14 @@ test "more pupils than memory could hold are refused" with scenarios {
     expect read_file("cloth.svg") is none
   })
 }
+
+test "any count of pupils over the limit is refused, and the message gives the limit"
+    with scenarios {
+  count =
+    each("100001", "1000000", "4294967296", "{Int.max_value()}", "9".repeat(19), "9".repeat(50))
+  with_tool(() => {
+    outcome = run_command("--years 1 --pupils{each(" ", "=")}{count}")
+    expect outcome.exit_code == 2 and outcome.stdout == "" and read_file("cloth.svg") is none
+    expect outcome.stderr.contains("--pupils") and outcome.stderr.contains("100,000")
+  })
+}
