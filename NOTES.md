@@ -23,8 +23,8 @@ None.
 ## Other rules
 - "Never told" means never sent by Earth, heard or not, by the year that the prime came back. A lucky
   prime doesn't count: the pupil's theory has to be right when it sends it.
-- We put no upper limit on distance, pupils or years. Only a number too large to store is refused:
-  2^32 or more pupils or years, or 2^63 or more light-years.
+- We put no upper limit on distance or years. Only a number too large to store is refused:
+  2^32 or more years, or 2^63 or more light-years.
 - Static never changes a number. It drowns a year's signal, and the listener knows that it did. Each
   planet and each direction has its own static.
 - Distances are whole light-years. The first signal leaves in year 0, and a lesson's time is the year

@@ -16,14 +16,18 @@ saves the quickest lesson as an animated SVG: a length of wax print that comes s
 
 `--help` has the other options. The same options always give the same result. It exits with 1, and
 saves no cloth, if no lesson succeeds within `--years` (1,000 by default) and none is watched, with 2
-for a wrong option, and with 3 if it can't write.
+for a wrong option, with 3 if it can't write, and with 102 if it runs out of memory.
 
 Long lessons take time: about 10 seconds for `--distance 26000 --years 100000`, and 25 for
 `-t Crow=warn --years 1000000`. Beyond those, the time grows faster than the years.
 
 Every year of every lesson is kept in memory, so 10,000 pupils take about 1 GB, and so do 100,000
 years in which nobody learns. A high opening makes lessons longer: with 983,991,997, those pupils take
-3 GB. The cloth grows by about 12 KB for each light-year, and more in a storm. Past a few hundred
+3 GB. `--pupils` can be 100,000 at most. Distance and years have no such limit, so a run can still use
+up the memory. It then says "The program ran out of memory" and exits with 102, unless the operating
+system kills it first.
+
+The cloth grows by about 12 KB for each light-year, and more in a storm. Past a few hundred
 light-years, a browser has trouble playing it. A cloth of over 5,000,000 bytes is still saved whole,
 but the program gives its size and warns that it may not play.
 
@@ -119,7 +123,7 @@ Only tested:
 - How `--opening` is read into numbers, what's said of a wrong one, and that naming 3,5,7 changes only
   the first line.
 - That the options reach the tournament, and that the chosen lesson is the one that's told and saved.
-- The warning about a large cloth, and the size that it gives.
+- The warning about a large cloth, the size that it gives, and the refusal of too many pupils.
 - Which teacher and planet `--watch` and `--planet` choose, that they leave the standings alone, the
   order of the rows, and that a failed lesson's story and cloth never call it a success.
 - That the ten rules mean what their wording says, and how a pupil scores a theory's simplicity.

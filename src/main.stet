@@ -8,7 +8,7 @@ import ./opening { Opening }
 import ./radio { Distance, Percent }
 import ./recipe
 import ./report
-import ./tournament { Entrant }
+import ./tournament { Count, Entrant, Headcount }
 import ./watch { Focus }
 
 const program = "nine"
@@ -16,7 +16,7 @@ const megabyte = 1_000_000
 const max_playable_bytes = 5 * megabyte
 
 // This isn't a u32, whose own range check would tell the user that 0 is allowed.
-type Count = Int where it >= 1, "must be at least 1", it <= u32.max_value(), "is too large"
+type Years = Count where it <= u32.max_value(), "is too large"
 
 // Runs a tournament of radio teachers, who try to get the primes across to distant planets.
 // Prints the standings, and saves the quickest lesson, or one that you choose, as an animated SVG.
@@ -27,8 +27,8 @@ data Options {
   habits: Bool,            // list the habits that a teacher can combine, and stop
   opening: Text?,          // open with these three primes, rising and below 1000 (3,5,7 by default)
   out: cli.File?,          // where to save the cloth (cloth.svg by default)
-  pupils: Count = 12,      // how many planets are listening (at least 1)
-  years: Count = 1000,     // how long Earth keeps trying (at least 1)
+  pupils: Headcount = 12,  // how many planets are listening (from 1 to 100,000)
+  years: Years = 1000,     // how long Earth keeps trying (at least 1)
   seed: Int = 8,           // chooses the pupils, and when static strikes
   watch: Text?,            // watch this teacher's lessons, won or lost
   planet: Text?,           // watch this planet's lessons, counting from 1
@@ -92,6 +92,11 @@ fn read_opening(options: Options) -> Opening {
 
 fn run_command_line() -> u8 {
   options = cli.read<Options>(program, prints_help: false) catch e {
+    // A number that's too long for an Int never gets to its type's rule, which gives the limit.
+    if "{e}" == "--pupils is out of range" {
+      return cli.report(cli.invalid(program, "--pupils: must be from 1 to 100,000"))
+    }
+
     if e.reason is not :help { return cli.report(e) }
     io.write_stdout(e.help.map(line => "{line}\n").join(""))
     return 0

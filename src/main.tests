@@ -52,7 +52,7 @@ test "a count that's refused is never said to start from 0" with scenarios {
     for (count, reason) in [
       (-1, "must be at least 1"),
       (0, "must be at least 1"),
-      (1 << 32, "is too large"),
+      (1 << 32, if option == "--years" { "is too large" } else { "must be at most 100,000" }),
     ] {
       expect run_command("{option} {count}")
         == CommandResult { exit_code: 2, stderr: "nine: {option}: {reason} (see --help)\n" }
@@ -806,6 +806,14 @@ test "any count of pupils over the limit is refused, and the message gives the l
   with_tool(() => {
     outcome = run_command("--years 1 --pupils{each(" ", "=")}{count}")
     expect outcome.exit_code == 2 and outcome.stdout == "" and read_file("cloth.svg") is none
-    expect outcome.stderr.contains("--pupils") and outcome.stderr.contains("100,000")
+    expect outcome.stderr.starts_with("nine: --pupils: must be ")
+    expect outcome.stderr.ends_with(" 100,000 (see --help)\n")
+  })
+}
+
+test "the help gives the limit on pupils" with scenarios {
+  with_tool(() => {
+    lines = run_command("--help").stdout.lines()
+    expect lines.any(line => line.contains("--pupils") and line.contains("100,000"))
   })
 }

@@ -26,13 +26,14 @@ pub fn regulars() -> List<Entrant> {
 // A pupil, and the static between it and Earth.
 pub data Planet { character: Character, sky: Sky }
 
-// Every lesson on every planet is kept in memory.
-pub type PlanetCount = Int
-  where it >= 1, "must be at least 1", it <= 100_000, "must be at most 100,000"
+pub type Count = Int where it >= 1, "must be at least 1"
+
+// How many pupils, and so planets, there are. Every lesson on every planet is kept in memory.
+pub type Headcount = Count where it <= 100_000, "must be at most 100,000"
 
 // Each planet depends only on the seed and its own position, so asking for more keeps the first.
 pub fn discover_planets(
-  count: PlanetCount,
+  count: Headcount,
   distance: Distance,
   static: Percent,
   seed: Int,

@@ -49,3 +49,19 @@ for option in --seed=1 --habits --help; do
   "$PROGRAM" "$option" > /dev/full 2> /dev/null || status=$?
   [ "$status" = 3 ] || { echo "$option exits with $status on a full disk"; exit 1; }
 done
+
+# The most pupils that are allowed all get their lessons.
+status=0
+"$PROGRAM" --pupils 100000 --years 1 > crowd 2> /dev/null || status=$?
+[ "$status" = 1 ] || { echo "100,000 pupils exit with $status"; exit 1; }
+diff - crowd <<'OUTPUT'
+Nine Is Not Prime: 100,000 pupils, 5 light-years away, 15% static, seed 8
+
+   Teacher  Habits          Taught  Mean years  Quickest  Stale corrections
+1  Parrot   repeat        0/100000           -         -                  -
+1  Plodder  plod          0/100000           -         -                  -
+1  Pedant   correct       0/100000           -         -                  -
+1  Hare     leap+correct  0/100000           -         -                  -
+1  Worrier  repeat+warn   0/100000           -         -                  -
+1  Tutor    plod+triage   0/100000           -         -                  -
+OUTPUT
