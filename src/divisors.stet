@@ -36,6 +36,8 @@ proof fn multiples_make_whole_turns(number: Int, value: Int, step: Int) {
     spec turns = number / value
     spec left_over = turns * (value * step - full_turn)
     prove 0 <= left_over <= number
+
+    // Every `value` steps make one turn, and overshoot it by less than `value`.
     prove number * step == turns * full_turn + left_over
   }
 }
@@ -71,9 +73,7 @@ pub fn Divisors.least(self, number: Int, most: Int) -> Int? {
     any divisor in @rising { divisor.value == found }
   }
 
-  claim every smaller in 2..(result else min(most + 1, @limit)) { number % smaller != 0 } by {
-    divisors_pass_on(number, smaller)
-  }
+  claim every smaller in 2..(result else min(most + 1, @limit)) { number % smaller != 0 }
 
   for divisor in @rising {
     if divisor.value > most { break }
@@ -81,29 +81,6 @@ pub fn Divisors.least(self, number: Int, most: Int) -> Int? {
   }
 
   none
-}
-
-// Whatever divides one of a number's divisors is no larger than it, and divides the number too.
-proof fn divisors_pass_on(number: Int, middle: Int) {
-  require number >= 0, middle >= 2
-  claim every small: Int {
-    if small >= 2 and middle % small == 0 and number % middle == 0 {
-      small <= middle and number % small == 0
-    }
-  } by {
-    divisor_passes_on(number, middle, small)
-  }
-}
-
-proof fn divisor_passes_on(number: Int, middle: Int, small: Int) {
-  require number >= 0, middle >= 2
-  claim if small >= 2 and middle % small == 0 and number % middle == 0 {
-    small <= middle and number % small == 0
-  }
-
-  if small >= 2 and middle % small == 0 and number % middle == 0 {
-    division_is_unique(number, small, (number / middle) * (middle / small), 0)
-  }
 }
 
 // Anything more than the primes would only slow the search.

@@ -15,14 +15,12 @@ pub fn fewest_rows(number: Int) -> Int? {
   if number < 2 { return none }
   root = number.isqrt()
   if small_primes.least(number, root) is some(rows) { return rows }
-  prove every divisor in 2..min(root + 1, small_primes.limit) { number % divisor != 0 }
   for rows in small_primes.limit..root + 1 {
     invariant every divisor in 2..min(rows, root + 1) { number % divisor != 0 }
 
     if number % rows == 0 { return rows }
   }
 
-  prove every divisor in 2..=root { number % divisor != 0 }
   prove every divisor in 2..number { number % divisor != 0 } by {
     divisors_come_in_pairs(number, divisor, root + 1)
   }
