@@ -23,9 +23,9 @@ Long lessons take time: about 10 seconds for `--distance 26000 --years 100000`, 
 
 Every year of every lesson is kept in memory, so 10,000 pupils take about 1 GB, and so do 100,000
 years in which nobody learns. A high opening makes lessons longer: with 983,991,997, those pupils take
-3 GB. `--pupils` can be 100,000 at most. Distance and years have no such limit, so a run can still use
-up the memory. It then says "The program ran out of memory" and exits with 102, unless the operating
-system kills it first.
+3 GB. `--pupils` can be 100,000 at most, which takes about 10 GB with the usual options. Distance and
+years have no such limit, so a run can still use up the memory. It then says "The program ran out of
+memory" and exits with 102, unless the operating system kills it first.
 
 The cloth grows by about 12 KB for each light-year, and more in a storm. Past a few hundred
 light-years, a browser has trouble playing it. A cloth of over 5,000,000 bytes is still saved whole,
