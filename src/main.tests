@@ -6,6 +6,18 @@ import ./viewer { Cloth }
 
 fn with_tool(scene: fn()) { scenarios.run(main, autostart: false, scene) }
 
+// Returns what a run printed, having checked that it exited with 0 and that there's a cloth.
+fn run_successfully(arguments: Str) -> Text {
+  outcome = run_command(arguments)
+  expect outcome.exit_code == 0 and read_file("cloth.svg") is not none
+  outcome.stdout
+}
+
+// The lines of a table, with one space between words, so that its columns' widths don't matter.
+fn squeezed_lines(printed: Str) -> List<Text> {
+  printed.lines().map(line => line.words().map(word => "{word}").join(" "))
+}
+
 test "the standings and the story of the usual tournament" with scenarios {
   with_tool(() => {
     outcome = run_command("")
@@ -81,9 +93,7 @@ test "when no lesson succeeds, it prints the standings and says so" with scenari
 
 test "an added teacher competes, and a copy of a regular ties with it" with scenarios {
   with_tool(() => {
-    lines = run_command("-t Sage=warn+plod -t plod --years 200").stdout
-      .lines()
-      .map(line => { line.words().map(word => "{word}").join(" ") })
+    lines = squeezed_lines(run_command("-t Sage=warn+plod -t plod --years 200").stdout)
     expect lines[3].starts_with("1 Sage plod+warn 12/12")
     plodder = lines.first_where(line => line.contains(" Plodder ")) else panic("it's a regular")
     expect lines.has(plodder.replace("Plodder", "plod"))
@@ -165,7 +175,7 @@ test "a year too few leaves an older cloth alone, and a teacher's failures out o
 
     outcome = run_command("--years 40")
     expect outcome.exit_code == 0
-    rows = outcome.stdout.lines().map(line => line.words().map(word => "{word}").join(" "))
+    rows = squeezed_lines(outcome.stdout)
     expect rows[3].starts_with("1 Tutor plod+triage 1/12 40.0 40 ")
     expect rows[4] == "2 Parrot repeat 0/12 - - -" and rows[8].starts_with("2 Worrier ")
   })
@@ -194,15 +204,9 @@ test "a planet that isn't listening is refused, with the range" with scenarios {
   })
 }
 
-fn watched(arguments: Str) -> Text {
-  outcome = run_command(arguments)
-  expect outcome.exit_code == 0 and read_file("cloth.svg") is not none
-  outcome.stdout
-}
-
 test "a teacher's lessons are listed, and its quickest is told" with scenarios {
   with_tool(() => {
-    expect watched("--pupils 4 --watch Parrot") == """
+    expect run_successfully("--pupils 4 --watch Parrot") == """
       Nine Is Not Prime: 4 pupils, 5 light-years away, 15% static, seed 8
 
          Teacher  Habits        Taught  Mean years  Quickest  Stale corrections
@@ -236,7 +240,7 @@ test "a teacher's lessons are listed, and its quickest is told" with scenarios {
 
 test "a planet's lessons are listed in the standings' order, won or lost" with scenarios {
   with_tool(() => {
-    expect watched("--pupils 3 --years 50 --planet 2") == """
+    expect run_successfully("--pupils 3 --years 50 --planet 2") == """
       Nine Is Not Prime: 3 pupils, 5 light-years away, 15% static, seed 8
 
          Teacher  Habits        Taught  Mean years  Quickest  Stale corrections
@@ -275,7 +279,7 @@ test "a planet's lessons are listed in the standings' order, won or lost" with s
 test "an added teacher can be watched by another spelling, and a tie goes to the earlier row"
     with scenarios {
   with_tool(() => {
-    expect watched("--pupils 3 -t 'Old Crow=warn' --watch 'Old  Crow'") == """
+    expect run_successfully("--pupils 3 -t 'Old Crow=warn' --watch 'Old  Crow'") == """
       Nine Is Not Prime: 3 pupils, 5 light-years away, 15% static, seed 8
 
          Teacher   Habits        Taught  Mean years  Quickest  Stale corrections
@@ -306,7 +310,7 @@ test "an added teacher can be watched by another spelling, and a tie goes to the
 
 test "of failed lessons, the one with the most primes found is told" with scenarios {
   with_tool(() => {
-    expect watched("--pupils 4 --years 55 --watch Pedant") == """
+    expect run_successfully("--pupils 4 --years 55 --watch Pedant") == """
       Nine Is Not Prime: 4 pupils, 5 light-years away, 15% static, seed 8
 
          Teacher  Habits        Taught  Mean years  Quickest  Stale corrections
@@ -344,7 +348,7 @@ test "of failed lessons, the one with the most primes found is told" with scenar
 
 test "a teacher and a planet together keep one lesson" with scenarios {
   with_tool(() => {
-    expect watched("--pupils 4 -s 60 --watch Pedant --planet 3") == """
+    expect run_successfully("--pupils 4 -s 60 --watch Pedant --planet 3") == """
       Nine Is Not Prime: 4 pupils, 5 light-years away, 60% static, seed 8
 
          Teacher  Habits        Taught  Mean years  Quickest  Stale corrections
@@ -375,7 +379,7 @@ test "a teacher and a planet together keep one lesson" with scenarios {
 
 test "a lesson can be watched even if nobody heard anything" with scenarios {
   with_tool(() => {
-    expect watched("--pupils 2 -s 100 -d 3 --planet 2") == """
+    expect run_successfully("--pupils 2 -s 100 -d 3 --planet 2") == """
       Nine Is Not Prime: 2 pupils, 3 light-years away, 100% static, seed 8
 
          Teacher  Habits        Taught  Mean years  Quickest  Stale corrections
@@ -418,7 +422,7 @@ test "watching leaves the standings alone, and saves the cloth of the lesson tha
   standing = standings.first_where(each => each.entrant.name == name) else panic("it's a regular")
   with_tool(() => {
     plain = run_command("--pupils 4 --years 55").stdout.cut_text("Quickest lesson").0
-    expect watched("--pupils 4 --years 55 {focus}").starts_with("{plain}Teacher  Planet")
+    expect run_successfully("--pupils 4 --years 55 {focus}").starts_with("{plain}Teacher  Planet")
     expect read_file("cloth.svg") == cloth.svg(standing.entrant, standing.lessons[planet - 1])
   })
 }
@@ -426,7 +430,7 @@ test "watching leaves the standings alone, and saves the cloth of the lesson tha
 test "a failure after one year, at any distance, can be watched" with scenarios {
   (distance, theories) = each((1, "  Year   1  every number there is\n"), (Int.max_value(), ""))
   with_tool(() => {
-    expect watched("--planet 1 --years 1 -d {distance}").ends_with("""
+    expect run_successfully("--planet 1 --years 1 -d {distance}").ends_with("""
       Watching: Parrot had not taught Shodok after 1 year.
       {theories}Shodok sent back no prime that counted.
       The cloth stops at year 1.
@@ -437,7 +441,7 @@ test "a failure after one year, at any distance, can be watched" with scenarios 
 
 test "Earth can start at 2, which a pupil treats like any other number" with scenarios {
   with_tool(() => {
-    expect watched("--opening 2,3,5") == """
+    expect run_successfully("--opening 2,3,5") == """
       Nine Is Not Prime: 12 pupils, 5 light-years away, 15% static, seed 8, opening 2, 3, 5
 
          Teacher  Habits        Taught  Mean years  Quickest  Stale corrections
@@ -465,7 +469,7 @@ test "Earth can start at 2, which a pupil treats like any other number" with sce
 
 test "the usual opening is named in the first line if it's given" with scenarios {
   with_tool(() => {
-    expect watched("--pupils 4 --opening 3,5,7") == """
+    expect run_successfully("--pupils 4 --opening 3,5,7") == """
       Nine Is Not Prime: 4 pupils, 5 light-years away, 15% static, seed 8, opening 3, 5, 7
 
          Teacher  Habits        Taught  Mean years  Quickest  Stale corrections
@@ -492,7 +496,7 @@ test "the usual opening is named in the first line if it's given" with scenarios
 
 test "an added teacher has the chosen opening too" with scenarios {
   with_tool(() => {
-    expect watched("--pupils 4 -s 0 --opening 11,13,17 -t Sage=plod+warn") == """
+    expect run_successfully("--pupils 4 -s 0 --opening 11,13,17 -t Sage=plod+warn") == """
       Nine Is Not Prime: 4 pupils, 5 light-years away, 0% static, seed 8, opening 11, 13, 17
 
          Teacher  Habits        Taught  Mean years  Quickest  Stale corrections
@@ -522,7 +526,7 @@ test "an added teacher has the chosen opening too" with scenarios {
 
 test "a teacher can be watched with a chosen opening" with scenarios {
   with_tool(() => {
-    expect watched("--pupils 3 --opening 101,103,107 --watch Parrot") == """
+    expect run_successfully("--pupils 3 --opening 101,103,107 --watch Parrot") == """
       Nine Is Not Prime: 3 pupils, 5 light-years away, 15% static, seed 8, opening 101, 103, 107
 
          Teacher  Habits        Taught  Mean years  Quickest  Stale corrections
@@ -553,7 +557,7 @@ test "a teacher can be watched with a chosen opening" with scenarios {
 
 test "a planet can be watched with the highest opening" with scenarios {
   with_tool(() => {
-    expect watched("--pupils 2 -d 2 --years 120 --opening 983,991,997 --planet 2") == """
+    expect run_successfully("--pupils 2 -d 2 --years 120 --opening 983,991,997 --planet 2") == """
       Nine Is Not Prime: 2 pupils, 2 light-years away, 15% static, seed 8, opening 983, 991, 997
 
          Teacher  Habits        Taught  Mean years  Quickest  Stale corrections
@@ -606,8 +610,8 @@ test "a wrong opening is refused, with what's wrong" with scenarios {
 test "naming the usual opening changes only the first line" with scenarios {
   options = each("--pupils 3", "--pupils 2 -d 1 --watch Pedant", "--pupils 2 --years 30 --planet 2")
   with_tool(() => {
-    plain = watched("{options} -o cloth.svg")
-    named = watched("{options} -o named.svg --opening 3,5,7")
+    plain = run_successfully("{options} -o cloth.svg")
+    named = run_successfully("{options} -o named.svg --opening 3,5,7")
     expect named == plain.replace("seed 8\n", "seed 8, opening 3, 5, 7\n") and named != plain
     expect read_file("named.svg") == read_file("cloth.svg")
   })
