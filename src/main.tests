@@ -4,7 +4,7 @@ import ./lesson { teach }
 import ./tournament { Triumph }
 import ./viewer { Cloth }
 
-fn with_tool(scene: fn()) { scenarios.run(main, autostart: false, scene) }
+pub fn with_tool(scene: fn()) { scenarios.run(main, autostart: false, scene) }
 
 // Returns what a run printed, having checked that it exited with 0 and that there's a cloth.
 fn run_successfully(arguments: Str) -> Text {
@@ -49,29 +49,6 @@ test "the standings and the story of the usual tournament" with scenarios {
   })
 }
 
-test "numbers out of range are refused" with scenarios {
-  with_tool(() => {
-    for arguments in ["-d 0", "-d -1", "-d 1.5", "-s 101", "-s -1", "--pupils 0", "--years 0"] {
-      outcome = run_command(arguments)
-      expect outcome.exit_code == 2 and outcome.stdout == ""
-    }
-  })
-}
-
-test "a count that's refused is never said to start from 0" with scenarios {
-  option = each("--pupils", "--years")
-  with_tool(() => {
-    for (count, reason) in [
-      (-1, "must be at least 1"),
-      (0, "must be at least 1"),
-      (1 << 32, if option == "--years" { "is too large" } else { "must be at most 100,000" }),
-    ] {
-      expect run_command("{option} {count}")
-        == CommandResult { exit_code: 2, stderr: "nine: {option}: {reason} (see --help)\n" }
-    }
-  })
-}
-
 test "one year isn't called years" with scenarios {
   with_tool(() => {
     expect run_command("--years 1").stderr.contains("within 1 year. ")
@@ -97,17 +74,6 @@ test "an added teacher competes, and a copy of a regular ties with it" with scen
     expect lines[3].starts_with("1 Sage plod+warn 12/12")
     plodder = lines.first_where(line => line.contains(" Plodder ")) else panic("it's a regular")
     expect lines.has(plodder.replace("Plodder", "plod"))
-  })
-}
-
-test "the habits are listed on request, and after a wrong one" with scenarios {
-  with_tool(() => {
-    expect run_command("--habits").stdout.contains("plod     sends the next three primes\n")
-    outcome = run_command("-t Sage=shout")
-    expect outcome.exit_code == 2 and outcome.stdout == ""
-    expect outcome.stderr.contains(
-      "--teacher: \"shout\" isn't a habit. Choose from repeat, plod, leap"
-    )
   })
 }
 
@@ -185,22 +151,6 @@ test "a cloth that can't be saved is an error" with scenarios {
   with_tool(() => {
     outcome = run_command("--years 60 -o nowhere/cloth.svg")
     expect outcome.exit_code == 3 and outcome.stderr.contains("no such file or folder")
-  })
-}
-
-test "a teacher who didn't enter is refused, with the names of those who did" with scenarios {
-  with_tool(() => {
-    outcome = run_command("-t Sage=plod --watch {each("tutor", "Owl", "plod")} --planet 1")
-    expect outcome.exit_code == 2 and outcome.stdout == "" and read_file("cloth.svg") is none
-    expect outcome.stderr.contains("Parrot, Plodder, Pedant, Hare, Worrier, Tutor, Sage (")
-  })
-}
-
-test "a planet that isn't listening is refused, with the range" with scenarios {
-  with_tool(() => {
-    outcome = run_command("--pupils 3 --planet {each("4", "0", "-1", "x", "9".repeat(30))}")
-    expect outcome.exit_code == 2 and outcome.stdout == "" and read_file("cloth.svg") is none
-    expect outcome.stderr.contains("--planet: must be from 1 to 3 (")
   })
 }
 
@@ -589,24 +539,6 @@ test "a planet can be watched with the highest opening" with scenarios {
   })
 }
 
-test "a wrong opening is refused, with what's wrong" with scenarios {
-  with_tool(() => {
-    for (opening, reason) in [
-      ("5,7,9", "9 is not prime"),
-      ("-3,5,7", "-3 is not prime"),
-      ("7,5,3", "the primes must be in rising order"),
-      ("3,3,5", "3 is given more than once"),
-      ("991,997,1009", "1009 is not below 1000"),
-      ("2,x,5", "\"x\" is not a prime below 1000"),
-      ("2,3", "must be three primes separated by commas, as in 2,3,5"),
-    ] {
-      expect run_command("--opening {opening}")
-        == CommandResult { exit_code: 2, stderr: "nine: --opening: {reason} (see --help)\n" }
-      expect read_file("cloth.svg") is none
-    }
-  })
-}
-
 test "naming the usual opening changes only the first line" with scenarios {
   options = each("--pupils 3", "--pupils 2 -d 1 --watch Pedant", "--pupils 2 --years 30 --planet 2")
   with_tool(() => {
@@ -789,35 +721,5 @@ test "a teacher who only warns teaches nobody, however long it's given" with sce
       Shodok sent back 191, 197 and 211, which Earth had never sent.
 
       """
-  })
-}
-
-test "more pupils than memory could hold are refused" with scenarios {
-  with_tool(() => {
-    expect run_command("--pupils 4294967295") == CommandResult {
-      exit_code: 2,
-      stderr: "nine: --pupils: must be at most 100,000 (see --help)\n",
-    }
-
-    expect read_file("cloth.svg") is none
-  })
-}
-
-test "any count of pupils over the limit is refused, and the message gives the limit"
-    with scenarios {
-  count =
-    each("100001", "1000000", "4294967296", "{Int.max_value()}", "9".repeat(19), "9".repeat(50))
-  with_tool(() => {
-    outcome = run_command("--years 1 --pupils{each(" ", "=")}{count}")
-    expect outcome.exit_code == 2 and outcome.stdout == "" and read_file("cloth.svg") is none
-    expect outcome.stderr.starts_with("nine: --pupils: must be ")
-    expect outcome.stderr.ends_with(" 100,000 (see --help)\n")
-  })
-}
-
-test "the help gives the limit on pupils" with scenarios {
-  with_tool(() => {
-    lines = run_command("--help").stdout.lines()
-    expect lines.any(line => line.contains("--pupils") and line.contains("100,000"))
   })
 }
