@@ -68,6 +68,38 @@ test "a cloth that can't be saved is an error" with scenarios {
   })
 }
 
+test "the standings and the story are printed even if the cloth can't be saved" with scenarios {
+  with_tool(() => {
+    outcome = run_command("--pupils 1 -o nowhere/cloth.svg")
+    expect outcome.exit_code == 3 and outcome.stderr.contains("nowhere")
+    expect read_file("cloth.svg") is none and read_file("nowhere/cloth.svg") is none
+    expect outcome.stdout == """
+      Nine Is Not Prime: 1 pupil, 5 light-years away, 15% static, seed 8
+
+         Teacher  Habits        Taught  Mean years  Quickest  Stale corrections
+      1  Plodder  plod             1/1        42.0        42                  -
+      2  Hare     leap+correct     1/1        43.0        43             3 of 4
+      2  Tutor    plod+triage      1/1        43.0        43             3 of 3
+      4  Worrier  repeat+warn      1/1        58.0        58            8 of 10
+      5  Pedant   correct          1/1        64.0        64            6 of 12
+      6  Parrot   repeat           1/1       125.0       125                  -
+
+      Quickest lesson: Plodder taught Shodok in 42 years.
+        Year   5  every number there is
+        Year   6  the odd numbers
+        Year   8  the odd numbers, except 9
+        Year  10  three, and the neighbors of the sixes
+        Year  13  three, and the neighbors of the sixes, except 25
+        Year  15  numbers that won't lie in two, three or five rows
+        Year  19  numbers that won't lie in two, three or five rows, except 49
+        Year  25  numbers that won't lie in seven rows or fewer
+        Year  34  the primes
+      Shodok sent back 191, 197 and 211, which Earth had never sent.
+
+      """
+  })
+}
+
 test "a cloth from a hundred light-years is small enough to open" with scenarios {
   with_tool(() => {
     outcome = run_command("--pupils 2 -d 100")

@@ -132,6 +132,43 @@ test "a teacher can be watched with a chosen opening" with scenarios {
   })
 }
 
+test "an opening with two gaps can be taught to the nearest planet" with scenarios {
+  with_tool(() => {
+    expect run_successfully(
+      "--pupils 3 -d 1 -s 0 --opening 3,7,13 -t Echo=repeat+correct --watch Echo"
+    ) == """
+      Nine Is Not Prime: 3 pupils, 1 light-year away, 0% static, seed 8, opening 3, 7, 13
+
+         Teacher  Habits          Taught  Mean years  Quickest  Stale corrections
+      1  Tutor    plod+triage        3/3        32.3        31            6 of 20
+      2  Plodder  plod               3/3        34.3        33                  -
+      3  Echo     repeat+correct     3/3        41.7        30            7 of 30
+      4  Worrier  repeat+warn        3/3        42.7        41           14 of 22
+      5  Hare     leap+correct       3/3        44.3        37            6 of 26
+      6  Pedant   correct            3/3        53.0        34            7 of 35
+      7  Parrot   repeat             3/3       116.3       111                  -
+
+      Teacher  Planet  Pupil   Understood  Years  Found  Last theory
+      Echo          1  Shodok          50     53      3  the primes
+      Echo          2  Mbewa           39     42      3  the primes
+      Echo          3  Ewa             27     30      3  the primes
+
+      Watching: Echo taught Ewa in 30 years.
+        Year   1  every number there is
+        Year   6  the odd numbers
+        Year  11  the odd numbers, except 27
+        Year  12  odd numbers in waltz time: three beats and a rest, except 27
+        Year  13  three, and the neighbors of the sixes
+        Year  16  odd numbers in waltz time: three beats and a rest, except 27 and 39
+        Year  17  three, and the neighbors of the sixes, except 49
+        Year  18  numbers that won't make an oblong, except 49
+        Year  27  the primes
+      Ewa sent back 137, 139 and 149, which Earth had never sent.
+
+      """
+  })
+}
+
 test "a planet can be watched with the highest opening" with scenarios {
   with_tool(() => {
     expect run_successfully("--pupils 2 -d 2 --years 120 --opening 983,991,997 --planet 2") == """

@@ -38,8 +38,15 @@ test "more pupils than memory could hold are refused" with scenarios {
 
 test "any count of pupils over the limit is refused, and the message gives the limit"
     with scenarios {
-  count =
-    each("100001", "1000000", "4294967296", "{Int.max_value()}", "9".repeat(19), "9".repeat(50))
+  count = each(
+    "100001",
+    "1000000",
+    "4294967296",
+    "{Int.max_value()}",
+    "9".repeat(19),
+    "9".repeat(20),
+    "9".repeat(50),
+  )
   with_tool(() => {
     outcome = run_command("--years 1 --pupils{each(" ", "=")}{count}")
     expect outcome.exit_code == 2 and outcome.stdout == "" and read_file("cloth.svg") is none
@@ -73,14 +80,40 @@ test "a wrong opening is refused, with what's wrong" with scenarios {
   })
 }
 
-test "the habits are listed on request, and after a wrong one" with scenarios {
+test "--habits says what each habit does, and saves nothing" with scenarios {
   with_tool(() => {
-    expect run_command("--habits").stdout.contains("plod     sends the next three primes\n")
+    outcome = run_command("--habits")
+    expect outcome.exit_code == 0 and read_file("cloth.svg") is none
+    expect outcome.stdout == """
+      repeat   says its last three primes again, and then one more
+      plod     sends the next three primes
+      leap     rests a year, skips three primes, and sends the next three
+      warn     sends a square that nobody asked about: 9, 25, 49, 121 and so on
+      correct  corrects every wrong answer, however old
+      triage   corrects a wrong answer unless it has already corrected a subtler one
+
+      """
+  })
+}
+
+test "a wrong habit is refused, with the list of habits" with scenarios {
+  with_tool(() => {
     outcome = run_command("-t Sage=shout")
     expect outcome.exit_code == 2 and outcome.stdout == ""
     expect outcome.stderr.contains(
       "--teacher: \"shout\" isn't a habit. Choose from repeat, plod, leap"
     )
+  })
+}
+
+test "a teacher can't take a regular's name" with scenarios {
+  with_tool(() => {
+    expect run_command("-t Hare=plod") == CommandResult {
+      exit_code: 2,
+      stderr: "nine: --teacher: there is already a teacher called Hare (see --help)\n",
+    }
+
+    expect read_file("cloth.svg") is none
   })
 }
 

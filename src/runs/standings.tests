@@ -1,6 +1,6 @@
 // The standings and the story, in runs that watch nothing.
 import server/scenarios { read_file, run_command, write_file }
-import ../main { with_tool }
+import ../main { run_successfully, with_tool }
 
 // The lines of a table, with one space between words, so that its columns' widths don't matter.
 fn squeezed_lines(printed: Str) -> List<Text> {
@@ -38,6 +38,33 @@ test "the standings and the story of the usual tournament" with scenarios {
   })
 }
 
+test "a tie for quickest goes to the teacher who stands higher" with scenarios {
+  with_tool(() => {
+    expect run_successfully("--pupils 3 -d 2 -s 40 --seed 1 --years 90") == """
+      Nine Is Not Prime: 3 pupils, 2 light-years away, 40% static, seed 1
+
+         Teacher  Habits        Taught  Mean years  Quickest  Stale corrections
+      1  Tutor    plod+triage      3/3        45.7        37            5 of 14
+      2  Worrier  repeat+warn      3/3        50.0        48            8 of 15
+      3  Hare     leap+correct     3/3        52.3        38            4 of 19
+      4  Plodder  plod             2/3        52.0        37                  -
+      5  Pedant   correct          1/3        56.0        56            1 of 15
+      6  Parrot   repeat           0/3           -         -                  -
+
+      Quickest lesson: Tutor taught Mbepo in 37 years.
+        Year   2  every number there is
+        Year   3  the odd numbers
+        Year   5  odd numbers that aren't square
+        Year  14  odd numbers that aren't square, except 35
+        Year  29  odd numbers that aren't square, except 35 and 253
+        Year  30  odd numbers that aren't square, except 35, 99 and 253
+        Year  31  the primes
+      Mbepo sent back 389, 397 and 409, which Earth had never sent.
+
+      """
+  })
+}
+
 test "an added teacher competes, and a copy of a regular ties with it" with scenarios {
   with_tool(() => {
     lines = squeezed_lines(run_command("-t Sage=warn+plod -t plod --years 200").stdout)
@@ -47,10 +74,67 @@ test "an added teacher competes, and a copy of a regular ties with it" with scen
   })
 }
 
+test "teachers with no name are called by their habits, as they were typed" with scenarios {
+  with_tool(() => {
+    expect run_successfully("--pupils 3 -t triage+correct -t warn+plod") == """
+      Nine Is Not Prime: 3 pupils, 5 light-years away, 15% static, seed 8
+
+         Teacher         Habits          Taught  Mean years  Quickest  Stale corrections
+      1  warn+plod       plod+warn          3/3        35.7        35            6 of 20
+      2  Plodder         plod               3/3        42.7        41                  -
+      3  Hare            leap+correct       3/3        44.3        41           18 of 24
+      4  Tutor           plod+triage        3/3        46.0        43           14 of 17
+      5  Worrier         repeat+warn        3/3        58.3        54           22 of 28
+      6  Pedant          correct            3/3        59.0        56           17 of 38
+      6  triage+correct  correct+triage     3/3        59.0        56           17 of 38
+      8  Parrot          repeat             3/3       128.3       122                  -
+
+      Quickest lesson: warn+plod taught Shodok in 35 years.
+        Year   5  every number there is
+        Year   6  the odd numbers
+        Year   8  the odd numbers, except 9
+        Year  11  three, and the neighbors of the sixes
+        Year  12  odd numbers that can't be counted on whole hands, except 9
+        Year  14  three, and the neighbors of the sixes, except 25
+        Year  16  three, and the neighbors of the sixes, except 25 and 49
+        Year  18  numbers that won't lie in two, three or five rows, except 49
+        Year  20  numbers that won't lie in two, three or five rows, except 49 and 121
+        Year  24  the primes
+      Shodok sent back 113, 127 and 137, which Earth had never sent.
+
+      """
+  })
+}
+
 test "a lesson that takes 40 years succeeds within 40 years" with scenarios {
   with_tool(() => {
     outcome = run_command("--years 40")
-    expect outcome.exit_code == 0 and outcome.stdout.contains("Tutor taught Palix in 40 years.")
+    expect outcome.exit_code == 0 and read_file("cloth.svg") is not none
+    expect outcome.stderr == "The cloth is in cloth.svg. Open it in a browser.\n"
+    expect outcome.stdout == """
+      Nine Is Not Prime: 12 pupils, 5 light-years away, 15% static, seed 8
+
+         Teacher  Habits        Taught  Mean years  Quickest  Stale corrections
+      1  Tutor    plod+triage     1/12        40.0        40           46 of 60
+      2  Parrot   repeat          0/12           -         -                  -
+      2  Plodder  plod            0/12           -         -                  -
+      2  Pedant   correct         0/12           -         -          39 of 113
+      2  Hare     leap+correct    0/12           -         -           66 of 87
+      2  Worrier  repeat+warn     0/12           -         -           50 of 70
+
+      Quickest lesson: Tutor taught Palix in 40 years.
+        Year   5  every number there is
+        Year   6  the odd numbers
+        Year   8  odd numbers in waltz time: three beats and a rest
+        Year  10  three, and the neighbors of the sixes
+        Year  15  three, and the neighbors of the sixes, except 35
+        Year  21  three, and the neighbors of the sixes, except 35 and 49
+        Year  22  numbers that won't lie in two, three or five rows, except 49
+        Year  28  numbers that won't lie in seven rows or fewer
+        Year  33  the primes
+      Palix sent back 173, 179 and 191, which Earth had never sent.
+
+      """
   })
 }
 
