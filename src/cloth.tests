@@ -304,30 +304,20 @@ test "no cloth takes over two minutes, and a shorter one keeps its pace" {
   }
 }
 
-test "the roller and its banner stay in a 900-pixel window, below what has just been printed" {
-  cloth = cloth_of(each(2, 5, 41, 76, 300))
-  for step in 0..=100 {
-    expect 150.0 < cloth.roller_in_window(cloth.printing_ms() * F64(step) / 100.0, 900.0) < 650.0
-  }
-}
-
 // From the top of the roller to the end of the fringe under its banner.
 const roller_height = 112.0
 
-test "the banner is in view on a small laptop" {
-  cloth = cloth_of(41)
-  expect cloth.roller_in_window(cloth.printing_ms() / 2.0, 650.0) + roller_height <= 650.0
-}
-
 test "the roller and its banner stay in view in any window from 600 pixels, on any length of cloth" {
-  cloth = cloth_of(each(2, 3, 4, 41, 77, 300))
-  for window in 600..=1000 by 25 {
-    lowest = cloth.height_in_window(F64(window)) - roller_height
+  cloth = cloth_of(each(2, 3, 4, 5, 41, 76, 77, 300))
 
-    // The view starts to move in the first few seconds, so the moments are closer together there.
-    for step in 0..=20 {
-      ms = cloth.printing_ms() * (F64(step) / 20.0).powi(3)
-      expect 150.0 < cloth.roller_in_window(ms, F64(window)) <= lowest
+  // The view starts to move in the first few seconds, so there are more moments there.
+  shares = List.filled_by(101, step => F64(step) / 100.0)
+    + List.filled_by(21, step => (F64(step) / 20.0).powi(3))
+  moments = shares.map(share => share * cloth.printing_ms())
+  for window in 600..=1000 by 25 {
+    for ms in moments {
+      top = cloth.roller_in_window(ms, F64(window))
+      expect 150.0 < top < 650.0 and top + roller_height <= cloth.height_in_window(F64(window))
     }
   }
 }

@@ -59,6 +59,7 @@ fn elements(svg: Str) -> List<Element> {
 pub type Cloth {
   pub readonly elements: List<Element>,
   top: F64,
+  roller: Int,  // its index among the elements
   pub readonly year_height: F64,
   pub readonly years: Int,
 }
@@ -71,7 +72,14 @@ pub fn Cloth.new(svg: Str) -> Cloth {
     expect label.words == "YEAR {year}" and label.y == labels[0].y + F64(year) * year_height
   }
 
-  Cloth { top: labels[0].y - year_height / 2.0, year_height, years: labels.size, elements: all }
+  roller = all.find_where(each => each.get("class") == "roller") else panic("there's no roller")
+  Cloth {
+    top: labels[0].y - year_height / 2.0,
+    roller,
+    year_height,
+    years: labels.size,
+    elements: all,
+  }
 }
 
 // The time at this height on the page. A whole number is the middle of that year.
@@ -199,7 +207,7 @@ pub fn Cloth.key(self) -> List<KeyEntry> {
 
 // The lines of text below the last year. The roller, which ends up further down, has others.
 pub fn Cloth.hem(self) -> List<Text> {
-  @elements[..@roller()]
+  @elements[..@roller]
     .filter(each => each.tag.name == "text" and @year_at(each.y) >= @years)
     .map(each => each.words)
 }
@@ -209,23 +217,19 @@ fn Element.styled(self, property: Str, unit: Str) -> F64 {
   float(between(@get("style"), "{property}:", unit) else panic("it has no {property}"))
 }
 
-fn Cloth.roller(self) -> Int {
-  @elements.find_where(each => each.get("class") == "roller") else panic("there's no roller")
-}
-
 // How far down the page the roller is, this long after the cloth was opened.
 fn Cloth.roller_at(self, ms: F64) -> F64 {
-  roller = @elements[@roller()]
+  roller = @elements[@roller]
   start = @elements[roller.parent else panic("it's on the page")].y
   start + roller.styled("--bottom", "px") * ms / roller.styled("animation-duration", "ms")
 }
 
-pub fn Cloth.printing_ms(self) -> F64 { @elements[@roller()].styled("animation-duration", "ms") }
+pub fn Cloth.printing_ms(self) -> F64 { @elements[@roller].styled("animation-duration", "ms") }
 
 // The group of this class, which moves the roller along with the cloth.
 fn Cloth.mover(self, class: Str) -> read Element {
   at = @elements.find_where(each => each.get("class") == class) else panic("there's no {class}")
-  expect at < @roller() < @elements[at].end
+  expect at < @roller < @elements[at].end
   @elements[at]
 }
 
@@ -302,13 +306,12 @@ pub fn Cloth.leads(self) -> List<F64> {
 
 // Says whether the roller starts above the first year, with a sheet that hides all that's to come.
 pub fn Cloth.starts_hidden(self) -> Bool {
-  roller = @roller()
-  sheet = @inside(roller)[0]
+  sheet = @inside(@roller)[0]
   start = @roller_at(0.0)
   page = @elements[0]
   left = sheet.x + float(sheet.get("x"))
   start <= @top
-    and @elements[roller].end == @elements.size
+    and @elements[@roller].end == @elements.size
     and start + float(sheet.get("height")) >= float(page.get("height"))
     and left <= page.x
     and left + float(sheet.get("width")) >= page.x + float(page.get("width"))
