@@ -1,5 +1,5 @@
 #!/bin/sh
-# Lessons that drag on for many years have to take seconds, and not minutes.
+# Whatever the mix of habits, lessons that drag on for many years have to take seconds, not minutes.
 set -eu
 
 # Each run takes a few seconds. Some pupil must never get there, or it would show nothing.

@@ -1,5 +1,6 @@
 #!/bin/sh
-# The longest runs that have been asked for have to give these results in under a minute.
+# The center of the galaxy, and a million years of a teacher who only warns, are the longest runs
+# that have been asked for. Each has to give exactly these results in under a minute.
 set -eu
 
 # This counts the processor's time, so it doesn't matter what else the machine is doing.
