@@ -44,27 +44,23 @@ Options is cli.Cli {
   planet as "--planet N"
 }
 
-fn run(options: Options, entrants: [Entrant], opening: Opening, focus: Focus?) -> u8 {
+fn run(options: Options, entrants: [Entrant], opening: Opening, focus: Focus) -> u8 {
   planets =
     tournament.discover_planets(options.pupils, options.distance, options.static, options.seed)
   standings = tournament.compete(entrants, opening, planets, options.years)
   io.write_stdout("{heading(options, opening)}\n\n{report.standings_table(standings)}")
 
-  if focus is some(wanted) {
-    kept = watch.rows(standings, wanted)
-    shown = watch.to_show(kept) else panic("every teacher has a lesson on every planet")
-    io.write_stdout("\n{report.lessons_table(kept)}\n{report.watched_story(shown)}")
-    save(cloth.svg(shown.teacher, shown.lesson), options)
-    return 0
+  if focus.is_watching() {
+    io.write_stdout("\n{report.lessons_table(watch.rows(standings, focus))}")
   }
 
-  best = tournament.quickest(standings) else return io.report(
+  shown = watch.to_show(standings, focus) else return io.report(
     1,
     "nine: no lesson succeeded within {system.unquoted_line(in_years(options.years))}. Try more --years, or less --distance or --static.",
   )
 
-  io.write_stdout("\n{report.story(best)}")
-  save(cloth.svg(best.teacher, best.lesson), options)
+  io.write_stdout("\n{report.story(shown, focus)}")
+  save(cloth.svg(shown.teacher, shown.lesson), options)
   0
 }
 

@@ -2,7 +2,7 @@
 // and the helpers for the rest, which are in runs/.
 import server/scenarios { CommandResult, read_file, read_file_bytes, run_command, write_file }
 import ./lesson { teach }
-import ./tournament { Triumph }
+import ./samples { Sample }
 import ./viewer { Cloth }
 
 pub fn with_tool(scene: fn()) { scenarios.run(main, autostart: false, scene) }
@@ -31,7 +31,7 @@ test "the saved cloth and the story are those of the quickest lesson for these o
   (distance, static, seed) = each((2, 40, 1), (9, 5, -4))
   planets = tournament.discover_planets(3, distance, static, seed)
   expect planets.all(planet => planet.sky.distance == distance and planet.sky.static == static)
-  var candidates = List<((Int, Int, Int), Triumph)>()
+  var candidates = List<((Int, Int, Int), Sample)>()
   for teacher in recipe.field(["Sage=leap+warn"]) {
     lessons = planets.map(
       planet => teach(teacher.habits, Opening.usual(), planet.character, planet.sky, 90)
@@ -39,16 +39,19 @@ test "the saved cloth and the story are those of the quickest lesson for these o
     years = lessons.filter_map(lesson => lesson.success_year())
     for lesson in lessons {
       year = lesson.success_year() else continue
-      candidates.push(((year, -years.size, years.sum()), Triumph { teacher, lesson, year }))
+      candidates.push(((year, -years.size, years.sum()), Sample { teacher, lesson }))
     }
   }
 
   (_, expected) = candidates.min_by(each => each.0) else panic("somebody should succeed")
+
+  // The story gives neither the place nor the planet.
+  row = watch.Row { teacher: expected.teacher, place: 0, planet: 1, lesson: expected.lesson }
   with_tool(() => {
     write_file("cloth.svg", "an older cloth")
     outcome =
       run_command("-d {distance} -s {static} --seed {seed} --pupils 3 --years 90 -t Sage=leap+warn")
-    expect outcome.exit_code == 0 and outcome.stdout.ends_with(report.story(expected))
+    expect outcome.exit_code == 0 and outcome.stdout.ends_with(report.story(row, Focus {}))
     expect read_file("cloth.svg") == cloth.svg(expected.teacher, expected.lesson)
   })
 }

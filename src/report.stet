@@ -4,8 +4,8 @@ import ./excerpt
 import ./lesson { Lesson, in_years }
 import ./teacher { Habit }
 import ./theory { in_words }
-import ./tournament { Entrant, Standing, Triumph }
-import ./watch { Row }
+import ./tournament { Standing }
+import ./watch { Focus, Row }
 
 pub fn habits_table() -> Text {
   var rows = List<List<Text>>()
@@ -71,17 +71,16 @@ fn stale_corrections(lessons: [Lesson]) -> Text {
   if heard == 0 { "-" } else { "{stale} of {heard}" }
 }
 
-pub fn story(best: Triumph) -> Text { "Quickest lesson: {tell(best.teacher, best.lesson)}" }
-
-pub fn watched_story(row: Row) -> Text { "Watching: {tell(row.teacher, row.lesson)}" }
-
 // Tells how the lesson ended, how the pupil's theory changed, and what it found.
-fn tell(teacher: Entrant, lesson: Lesson) -> Text {
+pub fn story(shown: Row, focus: Focus) -> Text {
+  lesson = shown.lesson
+  teacher = shown.teacher.name
   pupil = lesson.pupil.name
-  var text = match lesson.success_year() {
-    some(year) => "{teacher.name} taught {pupil} in {in_years(year)}.\n"
-    none => "{teacher.name} had not taught {pupil} after {in_years(lesson.last_year())}.\n"
-  }
+  var text = if focus.is_watching() { "Watching: " } else { "Quickest lesson: " }
+  text.add(match lesson.success_year() {
+    some(year) => "{teacher} taught {pupil} in {in_years(year)}.\n"
+    none => "{teacher} had not taught {pupil} after {in_years(lesson.last_year())}.\n"
+  })
 
   for (year, theory) in lesson.changes_of_mind() {
     text.add("  Year {"{year}".pad_start(3)}  {theory.wording()}\n")

@@ -4,6 +4,7 @@ import ./numbers { is_prime }
 import ./opening { Opening }
 import ./recipe
 import ./tournament { Entrant }
+import ./watch
 
 pub data Sample { teacher: Entrant, lesson: Lesson }
 
@@ -17,7 +18,7 @@ pub fn sample(
 ) -> Sample {
   planets = tournament.discover_planets(2, distance, static, seed)
   standings = tournament.compete(entrants else tournament.regulars(), opening, planets, 200)
-  best = tournament.quickest(standings) else panic("somebody should succeed")
+  best = watch.to_show(standings, watch.Focus {}) else panic("somebody should succeed")
   Sample { teacher: best.teacher, lesson: best.lesson }
 }
 

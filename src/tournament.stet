@@ -115,45 +115,3 @@ fn tour(entrant: Entrant, opening: Opening, planets: [Planet], max_years: Int) -
     planets.map(planet => teach(entrant.habits, opening, planet.character, planet.sky, max_years))
   Standing { entrant, lessons }
 }
-
-// A lesson that succeeded, with its teacher and the year of its success.
-pub data Triumph { teacher: Entrant, lesson: Lesson, year: Int }
-
-// A tie goes to the teacher who stands higher, and then to the earlier planet.
-pub fn quickest(standings: [Standing]) -> Triumph? {
-  claim if result is some(best) { best.lesson.success_year() == best.year }
-  claim every standing in standings {
-    every lesson in standing.lessons {
-      if lesson.success_year() is some(year) { result is some(best) and best.year <= year }
-    }
-  }
-
-  // It's a lesson that the teacher named really gave, and none before it was as quick.
-  claim if result is some(best) {
-    any place, standing in standings {
-      any planet, lesson in standing.lessons {
-        identical(best.teacher, standing.entrant)
-          and identical(best.lesson, lesson)
-          and are_slower(standing.lessons[..planet], best.year)
-          and every higher in standings[..place] { are_slower(higher.lessons, best.year) }
-      }
-    }
-  }
-
-  var best: Triumph? = none
-  for standing in standings {
-    for lesson in standing.lessons {
-      year = lesson.success_year() else continue
-      if best is some(leader) and leader.year <= year { continue }
-      best = Triumph { teacher: standing.entrant, lesson, year }
-    }
-  }
-
-  best
-}
-
-spec fn are_slower(lessons: [Lesson], year: Int) -> Bool {
-  every lesson in lessons {
-    if lesson.success_year() is some(other) { other > year }
-  }
-}

@@ -1,6 +1,6 @@
 import ./radio { Signal }
 
-fn usual(entrants: [Entrant], static: Percent = 20, seed: Int = 1) -> List<Standing> {
+pub fn usual(entrants: [Entrant], static: Percent = 20, seed: Int = 1) -> List<Standing> {
   compete(entrants, Opening.usual(), discover_planets(4, 5, static, seed), 150)
 }
 
@@ -47,28 +47,4 @@ test "teaching more pupils comes first, and then being quicker" {
   }
 }
 
-test "the quickest lesson is credited to its own teacher" {
-  standings = usual(regulars())
-  best = quickest(standings) else panic("somebody should succeed")
-  expect best.year == standings.flat_map(standing => standing.success_years()).min()
-  expect usual([best.teacher])[0].success_years().has(best.year)
-}
-
-expect quickest(usual(regulars(), static: 100)) is none
 expect discover_planets(9, 5, 10, 1)[..3] == discover_planets(3, 5, 10, 1)
-
-test "a tie for quickest goes to the higher teacher, and then to the earlier planet" {
-  planet = discover_planets(1, 5, 20, 1)[0]
-  planets = ["First", "Second"].map(name => Planet {
-    ..planet,
-    character: Character { ..planet.character, name },
-  })
-
-  twins = ["Zed", "Abe"].map(name => Entrant { name, habits: Set.of([:plod]) })
-  standings = compete(twins, Opening.usual(), planets, 150)
-  years = standings.flat_map(standing => standing.success_years())
-  expect years.size == 4 and years.min() == years.max()
-
-  best = quickest(standings) else panic("they all succeeded")
-  expect best.teacher.name == "Zed" and best.lesson.pupil.name == "First"
-}

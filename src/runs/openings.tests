@@ -5,6 +5,7 @@ import ../main { run_successfully, with_tool }
 import ../opening { Opening }
 import ../recipe
 import ../tournament
+import ../watch
 
 test "the usual opening is named in the first line if it's given" with scenarios {
   with_tool(() => {
@@ -208,7 +209,7 @@ test "the saved cloth is of a lesson with the chosen opening" with scenarios {
   entrants = recipe.field(["Sage=plod+warn"])
   planets = tournament.discover_planets(1, 5, 15, 8)
   standings = tournament.compete(entrants, Opening([2, 7, 13]), planets, 90)
-  best = tournament.quickest(standings) else panic("somebody should succeed")
+  best = watch.to_show(standings, watch.Focus {}) else panic("somebody should succeed")
   expect best.teacher.name == "Sage"
   with_tool(() => {
     outcome = run_command("--pupils 1 --years 90 -t Sage=plod+warn --opening 2,7,13 {focus}")
