@@ -3,20 +3,18 @@ import cli
 import io
 import system
 import ./cloth
+import ./counts { Headcount, Years, max_pupils }
 import ./lesson { in_years }
 import ./opening { Opening }
 import ./radio { Distance, Percent }
 import ./recipe
 import ./report
-import ./tournament { Count, Entrant, Headcount }
+import ./tournament { Entrant }
 import ./watch { Focus }
 
 const program = "nine"
 const megabyte = 1_000_000
 const max_playable_bytes = 5 * megabyte
-
-// This isn't a u32, whose own range check would tell the user that 0 is allowed.
-type Years = Count where it <= u32.max_value(), "is too large"
 
 // Runs a tournament of radio teachers, who try to get the primes across to distant planets.
 // Prints the standings, and saves the quickest lesson, or one that you choose, as an animated SVG.
@@ -90,7 +88,12 @@ fn run_command_line() -> u8 {
   options = cli.read<Options>(program, prints_help: false) catch e {
     // A number that's too long for an Int never gets to its type's rule, which gives the limit.
     if "{e}" == "--pupils is out of range" {
-      return cli.report(cli.invalid(program, "--pupils: must be from 1 to 100,000"))
+      return cli.report(
+        cli.invalid(
+          program,
+          "--pupils: must be from 1 to {system.unquoted_line(max_pupils.with_commas())}",
+        )
+      )
     }
 
     if e.reason is not :help { return cli.report(e) }

@@ -1,5 +1,6 @@
 // Every teacher gives a lesson to every pupil.
 import random
+import ./counts { Headcount }
 import ./lesson { Lesson, opens_with, teach }
 import ./opening { Opening }
 import ./pupil { Character }
@@ -25,11 +26,6 @@ pub fn regulars() -> List<Entrant> {
 
 // A pupil, and the static between it and Earth.
 pub data Planet { character: Character, sky: Sky }
-
-pub type Count = Int where it >= 1, "must be at least 1"
-
-// How many pupils, and so planets, there are. Every lesson on every planet is kept in memory.
-pub type Headcount = Count where it <= 100_000, "must be at most 100,000"
 
 // Each planet depends only on the seed and its own position, so asking for more keeps the first.
 pub fn discover_planets(

@@ -1,5 +1,6 @@
 // Runs whose options are wrong, and the help that says what they can be.
 import server/scenarios { CommandResult, read_file, run_command }
+import ../counts { max_pupils }
 import ../main { with_tool }
 
 test "numbers out of range are refused" with scenarios {
@@ -59,6 +60,14 @@ test "the help gives the limit on pupils" with scenarios {
   with_tool(() => {
     lines = run_command("--help").stdout.lines()
     expect lines.any(line => line.contains("--pupils") and line.contains("100,000"))
+  })
+}
+
+test "the help and the refusal spell out the limit on pupils that's enforced" with scenarios {
+  limit = max_pupils.with_commas()
+  with_tool(() => {
+    expect run_command("--help").stdout.contains("(from 1 to {limit})")
+    expect run_command("--pupils {max_pupils + 1}").stderr.contains("at most {limit} (")
   })
 }
 
