@@ -2,6 +2,7 @@
 // and the helpers for the rest, which are in runs/.
 import server/scenarios { CommandResult, read_file, read_file_bytes, run_command, write_file }
 import ./lesson { teach }
+import ./recipe
 import ./samples { Sample }
 import ./viewer { Cloth }
 
@@ -51,7 +52,7 @@ test "the saved cloth and the story are those of the quickest lesson for these o
     write_file("cloth.svg", "an older cloth")
     outcome =
       run_command("-d {distance} -s {static} --seed {seed} --pupils 3 --years 90 -t Sage=leap+warn")
-    expect outcome.exit_code == 0 and outcome.stdout.ends_with(report.story(row, Focus {}))
+    expect outcome.exit_code == 0 and outcome.stdout.ends_with(report.story(row, watch.Focus {}))
     expect read_file("cloth.svg") == cloth.svg(expected.teacher, expected.lesson)
   })
 }
@@ -188,7 +189,7 @@ test "the advice suits the cloth's size, however the lesson was chosen" with sce
 // Saves a cloth of this many bytes, most of whose characters take two.
 fn save_bytes(size: Int) -> u8 {
   svg = "×".repeat(size / 2) + " ".repeat(size % 2)
-  save(svg, cli.read<Options>(program)) catch _ { return 3 }
+  save(svg, "cloth.svg") catch _ { return 3 }
   0
 }
 

@@ -10,15 +10,15 @@ pub data Focus { teacher: Text? = none, planet: Int? = none }
 
 pub fn Focus.is_watching(self) -> Bool { @teacher is not none or @planet is not none }
 
-pub type FocusError = unknown_teacher(known: List<Text>) | no_such_planet(planets: Int)
+pub type UnknownTeacher { known: List<Text> }
 
-pub fn FocusError.message(self) -> LogLine {
-  match self {
-    :unknown_teacher(known) =>
-      "--watch: no teacher has that name. Choose from {system.unquoted_line(known.join(", "))}"
-    :no_such_planet(planets) => "--planet: must be from 1 to {planets}"
-  }
+pub fn UnknownTeacher.message(self) -> LogLine {
+  "no teacher has that name. Choose from {system.unquoted_line(@known.join(", "))}"
 }
+
+pub type NoSuchPlanet { planets: Int }
+
+pub fn NoSuchPlanet.message(self) -> LogLine { "must be from 1 to {@planets}" }
 
 // Reads the two options. The planet comes as it was typed, so that even a number too large for an
 // Int is answered with the range.
@@ -26,13 +26,13 @@ pub fn focus(teacher: Text?, planet: Text?, entrants: [Entrant], planets: Int) -
   var found = Focus {}
   if teacher is some(name) {
     entrant = entrants.first_where(each => is_same_name(each.name, name))
-      else fail FocusError.unknown_teacher(entrants.map(each => each.name))
+      else fail UnknownTeacher { known: entrants.map(each => each.name) }
     found.teacher = entrant.name
   }
 
   if planet is some(digits) {
-    number = digits.to_int() else fail FocusError.no_such_planet(planets)
-    if not 1 <= number <= planets { fail FocusError.no_such_planet(planets) }
+    number = digits.to_int() else fail NoSuchPlanet { planets }
+    if not 1 <= number <= planets { fail NoSuchPlanet { planets } }
     found.planet = number
   }
 

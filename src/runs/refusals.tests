@@ -130,6 +130,7 @@ test "a teacher who didn't enter is refused, with the names of those who did" wi
   with_tool(() => {
     outcome = run_command("-t Sage=plod --watch {each("tutor", "Owl", "plod")} --planet 1")
     expect outcome.exit_code == 2 and outcome.stdout == "" and read_file("cloth.svg") is none
+    expect outcome.stderr.starts_with("nine: --watch: no teacher has that name. ")
     expect outcome.stderr.contains("Parrot, Plodder, Pedant, Hare, Worrier, Tutor, Sage (")
   })
 }
