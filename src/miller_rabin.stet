@@ -1,5 +1,7 @@
-// A quick test for primes. A pupil who is stuck on a near miss guesses higher every year, and soon
-// reaches numbers that are too slow to try every divisor on.
+// A quick test for primes, for numbers that are too slow to try every divisor on. A pupil who is
+// stuck on a near miss guesses higher every year, and soon reaches them. The pupil's rule about
+// oblongs uses it to make those guesses, and a teacher uses it to pass over the ones that need no
+// correction.
 //
 // It's exact for every Int, but that isn't proved here. So whatever judges a lesson, or says that a
 // number is prime, uses numbers.is_prime.
@@ -21,7 +23,7 @@ const bases: List<(Int, Int?)> = [
   (37, none),
 ]
 
-pub fn is_prime(number: Int) -> Bool {
+pub fn seems_prime(number: Int) -> Bool {
   if number < 2 { return false }
   for (base, _) in bases {
     if number % base == 0 { return number == base }

@@ -132,17 +132,9 @@ pub fn Teacher.respond(edit self, reception: Reception) -> Signal? {
   }
 
   if @verse.is_empty() { @is_opening = false }
-
-  // Looking for a rectangle can be slow, most of all when there isn't one. So only a teacher who
-  // might send it looks, and primes are let by first.
-  if not @is_opening
-      and (@habits.has(:correct) or @habits.has(:triage))
-      and reception is :clear(:example(guess))
-      and not miller_rabin.is_prime(guess)
-      and fewest_rows(guess) is some(rows)
-      and @would_correct(rows) {
-    @subtlest_rows = max(@subtlest_rows, rows)
-    return :correction(guess)
+  if not @is_opening and @mistake_to_correct(reception) is some(mistake) {
+    @subtlest_rows = max(@subtlest_rows, mistake.rows)
+    return :correction(mistake.number)
   }
 
   if @verse.is_empty() { @compose_verse() }
@@ -152,9 +144,24 @@ pub fn Teacher.respond(edit self, reception: Reception) -> Signal? {
   sent
 }
 
-// `rows` measures how subtle the mistake is: 3 for 9 or 15, and 7 for 49 or 77.
-fn Teacher.would_correct(self, rows: Int) -> Bool {
-  @habits.has(:correct) or @habits.has(:triage) and rows >= @subtlest_rows
+// A wrong answer. `rows` measures how subtle it is: 3 for 9 or 15, and 7 for 49 or 77.
+data Mistake { number: Int, rows: Int }
+
+fn Teacher.mistake_to_correct(self, reception: Reception) -> Mistake? {
+  // Looking for a rectangle can be slow, most of all when there isn't one. So only a teacher who
+  // might send it looks, and primes are let by first.
+  threshold = try @rows_worth_correcting()
+  :clear(:example(number)) = reception else return none
+  if miller_rabin.seems_prime(number) { return none }
+
+  rows = try fewest_rows(number)
+  if rows >= threshold { Mistake { number, rows } } else { none }
+}
+
+// How subtle a mistake has to be for this teacher to correct it, or none if it never corrects.
+fn Teacher.rows_worth_correcting(self) -> Int? {
+  if @habits.has(:correct) { return 0 }
+  if @habits.has(:triage) { @subtlest_rows } else { none }
 }
 
 fn Teacher.compose_verse(edit self) {

@@ -27,7 +27,7 @@ pub fn Rule.includes(self, number: Int) -> Bool {
     :no_squares => is_odd and not is_square(number)
     :no_fives => is_odd and (number == 5 or number % 5 != 0)
     :beside_sixes => number == 3 or number % 6 is 1 | 5
-    :no_oblongs => miller_rabin.is_prime(if is_square(number) { number.isqrt() } else { number })
+    :no_oblongs => miller_rabin.seems_prime(if is_square(number) { number.isqrt() } else { number })
     :shy_of_five => needs_more_rows_than(5, number)
     :shy_of_seven => needs_more_rows_than(7, number)
     :primes => is_prime(number)
