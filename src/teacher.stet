@@ -16,9 +16,10 @@ pub table Habit | description: Str {
   triage        | "corrects a wrong answer unless it has already corrected a subtler one"
 }
 
-const opening_length = 3
-const phrase_length = 3
-const leap_length = 3
+// Each of these counts primes.
+const opening_length = 3  // those that every lesson begins with
+const phrase_length = 3   // those that `repeat` says again, and that `plod` and `leap` send
+const leap_length = 3     // those that `leap` skips
 
 pub type Teacher {
   habits: Set<Habit>,
@@ -119,7 +120,7 @@ pub fn Teacher.new(take habits: Set<Habit>, opening: Opening) -> Teacher {
   claim result.rest_of_opening() == with_rests(opening.primes)
 
   var teacher = Teacher { habits, verse: [], recited: opening.primes[..] }
-  teacher.say_last_primes()
+  teacher.say_last_primes(opening_length)
   teacher
 }
 
@@ -173,7 +174,7 @@ fn Teacher.compose_verse(edit self) {
   }
 
   if @habits.has(:repeat) {
-    @say_last_primes()
+    @say_last_primes(phrase_length)
     @recite(1)
   }
 
@@ -186,19 +187,23 @@ fn Teacher.compose_verse(edit self) {
   }
 }
 
-// Only the opening may pass over primes. As in `leap`, a rest keeps the pupil from ruling those
-// out.
-fn Teacher.say_last_primes(edit self) {
-  claim if (old @verse).is_empty() and @recited.size == 3 { @verse == with_rests(@recited) }
+// Adds the last `count` primes that have been recited to the verse.
+fn Teacher.say_last_primes(edit self, count: Int) {
+  // `ends_in_a_row` vouches for no more than a phrase.
+  proved require 0 < count <= phrase_length
+  claim if (old @verse).is_empty() and @recited.size == count { @verse == with_rests(@recited) }
 
-  first = @recited.size - phrase_length
+  first = @recited.size - count
   for at in first..@recited.size {
     invariant if (old @verse).is_empty() and first == 0 { @verse == with_rests(@recited[..at]) }
     invariant if run_end_after(@run_end, @verse) is some(latest) {
       latest == @recited[if at == first { @recited.size - 1 } else { at - 1 }]
     }
 
-    if first < at < opening_length and prime_after(@recited[at - 1]) < @recited[at] {
+    // Only the opening may pass over primes. As in `leap`, a rest keeps the pupil from ruling those
+    // out.
+    is_in_opening = at < opening_length
+    if is_in_opening and at > first and prime_after(@recited[at - 1]) < @recited[at] {
       @verse.push(none)
     }
 
@@ -208,7 +213,7 @@ fn Teacher.say_last_primes(edit self) {
 
 fn Teacher.recite(edit self, count: Int, skipping: Int = 0) {
   // Primes are skipped only after a rest, and then enough follow for `repeat` to say again.
-  proved require skipping == 0 or count >= 3 and run_end_after(@run_end, @verse) is none
+  proved require skipping == 0 or count >= phrase_length and run_end_after(@run_end, @verse) is none
 
   var prime = @recited.last() else panic("the opening has been recited")
   for _ in 0..skipping { prime = prime_after(prime) }
