@@ -1,8 +1,7 @@
 // The notes beside the cloth, which follow the pupil.
 import markup
-import ./excerpt
+import ./excerpt { Excerpt }
 import ./layout { cloth_edge, middle_of }
-import ./lesson { Lesson }
 import ./motifs { Dye, ink, short }
 import ./numbers { is_prime }
 import ./theory { Theory }
@@ -11,29 +10,32 @@ import ./theory { Theory }
 // worth telling along with it.
 type Caption = belief(Theory, find: Text?) | aside(Text)
 
-fn captions(lesson: Lesson) -> Map<Int, Caption> {
+fn captions(excerpt: Excerpt) -> Map<Int, Caption> {
   var found = Map<Int, Caption>()
-  for now in 0..excerpt.years(lesson).size {
-    if aside(lesson, now) is some(words) { found[now] = :aside(words) }
+  for now in 0..excerpt.years.size {
+    if aside(excerpt, now) is some(words) { found[now] = :aside(words) }
   }
 
-  for (now, theory) in lesson.changes_of_mind() { found[now] = :belief(theory, find(lesson, now)) }
+  for (now, theory) in excerpt.changes_of_mind() {
+    found[now] = :belief(theory, find(excerpt, now))
+  }
+
   found
 }
 
-fn find(lesson: Lesson, now: Int) -> Text? {
-  discovery = try lesson.discoveries.first_where(each => each.year - lesson.sky.distance == now)
-  "{lesson.pupil.name} sends {discovery.prime}, a prime that nobody has told it."
+fn find(excerpt: Excerpt, now: Int) -> Text? {
+  discovery = try excerpt.discovery_sent_in(now)
+  "{excerpt.pupil_name()} sends {discovery.prime}, a prime that nobody has told it."
 }
 
-fn aside(lesson: Lesson, now: Int) -> Text? {
-  name = lesson.pupil.name
-  year = lesson.years[now]
+fn aside(excerpt: Excerpt, now: Int) -> Text? {
+  name = excerpt.pupil_name()
+  year = excerpt.years[now]
   if now == 0 { return "{name} has heard nothing yet." }
 
-  if find(lesson, now) is some(words) { return words }
+  if find(excerpt, now) is some(words) { return words }
 
-  if year.pupil_sent is some(answer) and lesson.years[now - 1].pupil_sent is none {
+  if year.pupil_sent is some(answer) and excerpt.years[now - 1].pupil_sent is none {
     number = answer.number()
     return if is_prime(number) {
       "{name} ventures {number}."
@@ -46,7 +48,7 @@ fn aside(lesson: Lesson, now: Int) -> Text? {
     :static => "Only static."
     :clear(:correction(number)) => {
       shape = motifs.grid(number)
-      remark = if lesson.is_stale(now) { "It knew that by now." } else { "Oh." }
+      remark = if excerpt.is_stale(now) { "It knew that by now." } else { "Oh." }
       "It hears that {number} is {shape.rows} × {shape.columns}. {remark}"
     }
     :clear(:example(_)) | :silence => none
@@ -60,16 +62,16 @@ const line_height = 17
 const line_length = 33
 const max_lines = 3
 
-pub fn draw(lesson: Lesson) -> List<Html> {
+pub fn draw(excerpt: Excerpt) -> List<Html> {
   var parts = List<Html>()
-  for now, caption in captions(lesson) {
+  for now, caption in captions(excerpt) {
     words: Html = match caption {
       :aside(text) => aside_text(text)
-      :belief(theory, none) => belief_text(lesson, theory)
+      :belief(theory, none) => belief_text(excerpt, theory)
 
       // A pupil who finds a prime believes in "the primes", so each of these takes two lines.
       :belief(theory, some(text)) => """
-        <g transform="translate(0 {-line_height})">{belief_text(lesson, theory)}</g><g transform="translate(0 {line_height})">{aside_text(text)}</g>
+        <g transform="translate(0 {-line_height})">{belief_text(excerpt, theory)}</g><g transform="translate(0 {line_height})">{aside_text(text)}</g>
         """
     }
 
@@ -86,8 +88,8 @@ fn aside_text(text: Str) -> Html {
   "<g font-style='italic' fill='#6f6757'>{paragraph(text, none)}</g>"
 }
 
-fn belief_text(lesson: Lesson, theory: Theory) -> Html {
-  "<g fill='{ink}'>{paragraph(theory.wording(), "{lesson.pupil.name} believes in")}</g>"
+fn belief_text(excerpt: Excerpt, theory: Theory) -> Html {
+  "<g fill='{ink}'>{paragraph(theory.wording(), "{excerpt.pupil_name()} believes in")}</g>"
 }
 
 // Lines of text that are centered on y = 0. A long text gets smaller, so as to stay in its year.

@@ -2,7 +2,7 @@
 import markup
 import ./captions
 import ./crossings
-import ./excerpt
+import ./excerpt { Excerpt }
 import ./key
 import ./layout { cloth_edge, middle_of, pattern_edge, sky_edge, year_height }
 import ./lesson { Lesson, discoveries_needed, in_years }
@@ -22,12 +22,13 @@ const indigo = "#1b2a6b"
 
 pub fn svg(teacher: Entrant, lesson: Lesson) -> Text {
   var stamps = Stamps()
-  years = excerpt.years(lesson).size
+  excerpt = Excerpt(lesson)
+  years = excerpt.years.size
   length = years * year_height
   page_height = margin + head_height + length + hem_height + margin
   pace = Pace(length + hem_height + 2 * margin)
-  halves = pattern.draw(lesson, pace, edit stamps)
-  sky = crossings.draw(lesson, pace, edit stamps)
+  halves = pattern.draw(excerpt, pace, edit stamps)
+  sky = crossings.draw(excerpt, pace, edit stamps)
   ends: Html = "{head(teacher, lesson, edit stamps)}<g transform='translate(0 {length})'>{hem(lesson, edit stamps)}</g>"
   cloth: Html = """
     <g transform="translate({margin + cloth_edge} {margin + head_height})">
@@ -36,8 +37,8 @@ pub fn svg(teacher: Entrant, lesson: Lesson) -> Text {
     {halves}
     {selvedges(years)}
     {ends}
-    {captions.draw(lesson)}
-    {press.roller(lesson, pace)}
+    {captions.draw(excerpt)}
+    {press.roller(excerpt, pace)}
     </g>
     """
   teaches = if lesson.has_succeeded() { "teaches" } else { "fails to teach" }

@@ -52,9 +52,9 @@ const purple = "#5d1a78"
 test "the borders show the truth, and what the pupil believed in each year" {
   shown = each_sample()
   cloth = shown.cloth()
-  expect cloth.years == excerpt.years(shown.lesson).size
+  expect cloth.years == Excerpt(shown.lesson).years.size
   borders = cloth.stamps().filter(stamp => viewer.sky_edge < stamp.x.abs() < border_edge)
-  for now, year in excerpt.years(shown.lesson) {
+  for now, year in Excerpt(shown.lesson).years {
     row = borders.filter(stamp => cloth.year_at(stamp.y) == now)
     ours = row.filter(stamp => stamp.x < 0.0)
     theirs = row.filter(stamp => stamp.x > 0.0).map(stamp => Stamp { ..stamp, x: -stamp.x })
@@ -92,7 +92,7 @@ data Journey { direction: Direction, sent: Int, signal: Signal?, is_lost: Bool }
 
 fn journeys(lesson: Lesson) -> List<Journey> {
   var found = List<Journey>()
-  for sent, year in excerpt.years(lesson) {
+  for sent, year in Excerpt(lesson).years {
     arrival = lesson.years.get(sent + lesson.sky.distance)
     for (direction, signal, heard) in [
       (Direction.outbound, year.earth_sent, arrival?.pupil_heard),
@@ -243,7 +243,7 @@ test "the roller's banner changes just as it passes the signal that changed the 
   shown = each_sample()
   name = shown.lesson.pupil.name
   banners = shown.cloth().banners()
-  for now, year in excerpt.years(shown.lesson) {
+  for now, year in Excerpt(shown.lesson).years {
     words = if year.theory is some(theory) {
       "{name} believes in {theory.wording()}"
     } else {

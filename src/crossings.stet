@@ -3,9 +3,8 @@
 import markup
 import math { tau }
 import random
-import ./excerpt
+import ./excerpt { Excerpt }
 import ./layout { middle_of, sky_edge, year_height }
-import ./lesson { Lesson }
 import ./motifs { Dye, Motif, Stamps, ink, short, wax }
 import ./pace { Pace }
 import ./press
@@ -25,19 +24,18 @@ data Crossing {
   is_discovery: Bool,
 }
 
-fn crossings(lesson: Lesson) -> List<Crossing> {
+fn crossings(excerpt: Excerpt) -> List<Crossing> {
   var found = List<Crossing>()
-  distance = lesson.sky.distance
+  distance = excerpt.sky().distance
   for direction in Direction.all {
-    for sent, year in excerpt.years(lesson) {
+    for sent, year in excerpt.years {
       found.push(Crossing {
         direction,
         sent,
         distance,
         signal: year.sent(direction),
-        is_drowned: lesson.sky.drowns(direction, sent),
-        is_discovery: direction is :homeward
-          and lesson.discoveries.any(each => each.year - distance == sent),
+        is_drowned: excerpt.sky().drowns(direction, sent),
+        is_discovery: direction is :homeward and excerpt.discovery_sent_in(sent) is not none,
       })
     }
   }
@@ -72,14 +70,14 @@ fn Crossing.dye(self) -> Dye {
 }
 
 // Ribbons and cracks that run past the end of the cloth are left for the caller to trim.
-pub fn draw(lesson: Lesson, pace: Pace, edit stamps: Stamps) -> Html {
-  var rng = random.new(lesson.sky.seed)
+pub fn draw(excerpt: Excerpt, pace: Pace, edit stamps: Stamps) -> Html {
+  var rng = random.new(excerpt.sky().seed)
   var cracks = List<Html>(), ribbons = List<Html>(), beads = List<Html>()
-  end = F64(excerpt.years(lesson).size * year_height)
+  end = F64(excerpt.years.size * year_height)
 
   // The farther the planet, the more signals are in flight side by side.
-  width = min(9.0, 0.22 * F64(2 * sky_edge) / F64(lesson.sky.distance))
-  for crossing in crossings(lesson) {
+  width = min(9.0, 0.22 * F64(2 * sky_edge) / F64(excerpt.sky().distance))
+  for crossing in crossings(excerpt) {
     if crossing.is_drowned {
       cracks.push(crackle(crossing.point(crossing.reach()), edit rng))
     }

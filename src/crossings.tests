@@ -2,7 +2,7 @@ import ./samples { sample }
 
 test "a ribbon reaches the far edge just when its signal is heard there" {
   lesson = sample(each(1, 2), distance: each(1, 7), static: 30).lesson
-  for crossing in crossings(lesson) {
+  for crossing in crossings(Excerpt(lesson)) {
     due = crossing.sent + lesson.sky.distance
     year = lesson.years.get(due) else continue
     is_outbound = crossing.direction is :outbound
@@ -17,13 +17,15 @@ test "a ribbon reaches the far edge just when its signal is heard there" {
 
 test "the ribbons that are marked as discoveries carry them" {
   lesson = sample(1).lesson
-  marked = crossings(lesson).filter(crossing => crossing.is_discovery)
+  marked = crossings(Excerpt(lesson)).filter(crossing => crossing.is_discovery)
   expect marked.filter_map(crossing => crossing.signal?.number())
     == lesson.discoveries.map(discovery => discovery.prime)
 }
 
 test "only static crackles the indigo" {
   var stamps = Stamps()
-  expect not draw(sample(1, static: 0).lesson, Pace(5000), edit stamps).text().contains("crackle")
-  expect draw(sample(1, static: 30).lesson, Pace(5000), edit stamps).text().contains("crackle")
+  clear = sample(1, static: 0).lesson
+  stormy = sample(1, static: 30).lesson
+  expect not draw(Excerpt(clear), Pace(5000), edit stamps).text().contains("crackle")
+  expect draw(Excerpt(stormy), Pace(5000), edit stamps).text().contains("crackle")
 }

@@ -1,9 +1,8 @@
 // The two halves of the pattern. Ours shows some numbers as they are, and the pupil's is its mirror
 // image, showing the same numbers as the pupil believed them to be in that year.
 import markup
-import ./excerpt
+import ./excerpt { Excerpt }
 import ./layout { middle_of, pattern_edge, sky_edge, year_height }
-import ./lesson { Lesson }
 import ./motifs { Dye, Motif, Stamps, ink, wax }
 import ./numbers { is_prime }
 import ./pace { Pace }
@@ -81,9 +80,9 @@ fn pupil_look(square: Square, year: Int, theory: Theory) -> Look {
   Look { motif, dye: :orchid, ground: mistake_ground }
 }
 
-pub fn draw(lesson: Lesson, pace: Pace, edit stamps: Stamps) -> List<Html> {
+pub fn draw(excerpt: Excerpt, pace: Pace, edit stamps: Stamps) -> List<Html> {
   var parts = List<Html>()
-  for now, year in excerpt.years(lesson) {
+  for now, year in excerpt.years {
     if year.theory is none { parts.push(undyed(now)) }
     for square in squares(now) {
       parts.push(print(square, -square.x, our_look(square, now), pace, edit stamps))

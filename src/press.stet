@@ -1,9 +1,8 @@
 // The animation. The finished cloth is all there, under a sheet of the page's color, which a roller
 // draws down at a steady pace. A viewer that doesn't animate shows the finished cloth.
 import markup
-import ./excerpt
+import ./excerpt { Excerpt }
 import ./layout { cloth_edge, middle_of }
-import ./lesson { Lesson }
 import ./motifs { Dye, Motif, ink, legend, paper, wax }
 import ./pace { Pace }
 
@@ -23,16 +22,16 @@ pub fn animate(stamp: Html, motif: Motif, top: Int, pace: Pace) -> Html {
 // which is where ribbons arrive.
 data Banner { words: Text, from: Int, until: Int }
 
-fn banners(lesson: Lesson) -> List<Banner> {
-  name = lesson.pupil.name
+fn banners(excerpt: Excerpt) -> List<Banner> {
+  name = excerpt.pupil_name()
   var found = List<Banner>(), words = "{name} has heard nothing yet", from = 0
-  for (year, theory) in lesson.changes_of_mind() {
+  for (year, theory) in excerpt.changes_of_mind() {
     found.push(Banner { words, from, until: year })
     words = "{name} believes in {theory.wording()}"
     from = year
   }
 
-  found.push(Banner { words, from, until: excerpt.years(lesson).size })
+  found.push(Banner { words, from, until: excerpt.years.size })
   found
 }
 
@@ -46,8 +45,8 @@ fn Banner.draw(self, pace: Pace) -> Html {
 }
 
 // The roller starts at the top of year 0, and ends just off the page.
-pub fn roller(lesson: Lesson, pace: Pace) -> Html {
-  lines = banners(lesson).map(banner => banner.draw(pace))
+pub fn roller(excerpt: Excerpt, pace: Pace) -> Html {
+  lines = banners(excerpt).map(banner => banner.draw(pace))
   bottom = pace.length
   edge = cloth_edge
   """

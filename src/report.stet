@@ -1,6 +1,6 @@
 // The standings and the lessons, as text for a terminal.
 import unicode
-import ./excerpt
+import ./excerpt { Excerpt }
 import ./lesson { Lesson, in_years }
 import ./teacher { Habit }
 import ./theory { in_words }
@@ -93,7 +93,7 @@ pub fn story(shown: Row, focus: Focus) -> Text {
   }
 
   if not lesson.has_succeeded() {
-    text.add("The cloth stops at year {excerpt.years(lesson).size - 1}.\n")
+    text.add("The cloth stops at year {Excerpt(lesson).years.size - 1}.\n")
   }
 
   text
