@@ -6,7 +6,7 @@ import ./excerpt { Excerpt }
 import ./key
 import ./layout { cloth_edge, middle_of, pattern_edge, sky_edge, year_height }
 import ./lesson { Lesson, discoveries_needed, in_years }
-import ./motifs { Dye, Motif, Stamps, ink, legend, paper, wax }
+import ./motifs { Dye, Motif, Stamps, ink, legend, wax }
 import ./pace { Pace }
 import ./pattern
 import ./press
@@ -25,7 +25,6 @@ pub fn svg(teacher: Entrant, lesson: Lesson) -> Text {
   excerpt = Excerpt(lesson)
   years = excerpt.years.size
   length = years * year_height
-  page_height = margin + head_height + length + hem_height + margin
   pace = Pace(length + hem_height + 2 * margin)
   halves = pattern.draw(excerpt, pace, edit stamps)
   sky = crossings.draw(excerpt, pace, edit stamps)
@@ -42,31 +41,30 @@ pub fn svg(teacher: Entrant, lesson: Lesson) -> Text {
     </g>
     """
   teaches = if lesson.has_succeeded() { "teaches" } else { "fails to teach" }
+  picture = press.Picture {
+    title: "Nine Is Not Prime: {teacher.name} {teaches} {lesson.pupil.name}",
+    width: page_width,
+    height: margin + head_height + length + hem_height + margin,
+    start: margin + head_height,
+    definitions: [sky_outline(length), textures(), pattern.textures()] + stamps.definitions(),
+    cloth,
+  }
 
-  // While it plays, the page is cut to the window's height. Otherwise, somebody who had scrolled
-  // down and then reloaded it would be left looking at blank paper. A very short page grows
-  // instead, to make room for the roller, and has spare paper so that growing doesn't magnify it.
-  paper_height = max(page_height, press.full_view)
-  page: Html = """
-    <svg xmlns="http://www.w3.org/2000/svg" width="{page_width}" height="{page_height}" viewBox="0 0 {page_width} {paper_height}" preserveAspectRatio="xMinYMin slice" font-family="Georgia, 'Liberation Serif', serif" class="page" style="--share:{pace.share()};--full-view:{press.full_view}px;animation-duration:{pace.end_ms()}ms">
-    <title>Nine Is Not Prime: {teacher.name} {teaches} {lesson.pupil.name}</title>
-    {press.style}<defs>
+  press.page(picture, pace).xml()
+}
+
+fn sky_outline(length: Int) -> Html {
+  """
     <clipPath id="sky"><rect x="{-sky_edge}" width="{2 * sky_edge}" height="{length}"/></clipPath>
-    {textures()}
-    {pattern.textures()}
-    {stamps.definitions()}</defs>
-    <rect width="{page_width}" height="{paper_height}" fill="{paper}"/>
-    {press.follow(cloth, margin + head_height, pace)}
-    </svg>
 
     """
-  page.xml()
 }
 
 fn textures() -> Html {
   """
     <pattern id="ripples" width="36" height="36" patternUnits="userSpaceOnUse"><g fill="none" stroke="#263a88" stroke-width="1.5"><circle cx="18" cy="18" r="4"/><circle cx="18" cy="18" r="10"/><circle cx="18" cy="18" r="16"/></g><path d="M0 0h0M36 0h0M0 36h0M36 36h0" stroke="#3f57ad" stroke-width="4" stroke-linecap="round"/></pattern>
     <pattern id="teeth" width="24" height="16" patternUnits="userSpaceOnUse"><rect width="24" height="16" fill="#c8252c"/><path d="M0 16L12 0L24 16Z" fill="#f6b21b" stroke="{ink}" stroke-width="1.5"/><circle cx="12" cy="11" r="2" fill="{ink}"/></pattern>
+
     """
 }
 

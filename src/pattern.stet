@@ -119,5 +119,6 @@ fn undyed(year: Int) -> Html {
 pub fn textures() -> Html {
   """
     <pattern id="undyed" width="{small}" height="{small}" patternUnits="userSpaceOnUse"><rect width="{small}" height="{small}" fill="{wax}" stroke="#dccca2"/><circle cx="{small / 2}" cy="{small / 2}" r="9" fill="none" stroke="#cdbb90" stroke-width="2" stroke-dasharray="2 3"/></pattern>
+
     """
 }

@@ -6,7 +6,7 @@ import ./layout { cloth_edge, middle_of }
 import ./motifs { Dye, Motif, ink, legend, paper, wax }
 import ./pace { Pace }
 
-pub const style: Html = embed "press.html"
+const style: Html = embed "press.html"
 
 // Makes a rosette open, or a block settle, as the roller passes its top edge.
 pub fn animate(stamp: Html, motif: Motif, top: Int, pace: Pace) -> Html {
@@ -69,16 +69,45 @@ const eye_level = 620
 const clearance = 140
 
 // In a window that's shorter than this, the style lifts the cloth by the difference.
-pub const full_view = eye_level + clearance
+const full_view = eye_level + clearance
 
 // The roller and its banner stay in view in any window that's at least this high.
 const shortest_view = 600
 
+// A finished cloth, with the size of its page. The roller starts `start` pixels from the top.
+pub data Picture {
+  title: Text,
+  width: Int,
+  height: Int,
+  start: Int,
+  definitions: List<Html>,
+  cloth: Html,
+}
+
+// Puts the picture on a page that plays it, and keeps the roller in view while it does.
+pub fn page(picture: Picture, pace: Pace) -> Html {
+  Picture { title, width, height, start, definitions, cloth } = picture
+
+  // While it plays, the page is cut to the window's height. Otherwise, somebody who had scrolled
+  // down and then reloaded it would be left looking at blank paper. A very short page grows
+  // instead, to make room for the roller, and has spare paper so that growing doesn't magnify it.
+  paper_height = max(height, full_view)
+  """
+    <svg xmlns="http://www.w3.org/2000/svg" width="{width}" height="{height}" viewBox="0 0 {width} {paper_height}" preserveAspectRatio="xMinYMin slice" font-family="Georgia, 'Liberation Serif', serif" class="page" style="--share:{pace.share()};--full-view:{full_view}px;animation-duration:{pace.end_ms()}ms">
+    <title>{title}</title>
+    {style}<defs>
+    {definitions}</defs>
+    <rect width="{width}" height="{paper_height}" fill="{paper}"/>
+    {follow(cloth, start, pace)}
+    </svg>
+
+    """
+}
+
 // Feeds the cloth upward from when the roller reaches eye level, so that the roller stays there.
 // Any lift comes just before that, in time for the shortest view. The cloth ends where it began,
-// since a reader can't scroll to what's above the page. The roller starts at `start`, from the top
-// of the page.
-pub fn follow(cloth: Html, start: Int, pace: Pace) -> Html {
+// since a reader can't scroll to what's above the page.
+fn follow(cloth: Html, start: Int, pace: Pace) -> Html {
   require start <= shortest_view - clearance, eye_level <= start + pace.length
 
   lead = eye_level - start
