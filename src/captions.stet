@@ -2,8 +2,9 @@
 import markup
 import ./excerpt { Excerpt }
 import ./layout { cloth_edge, middle_of }
-import ./motifs { Dye, ink, short }
+import ./motifs { short }
 import ./numbers { is_prime }
+import ./palette { Dye, ink, pencil }
 import ./theory { Theory }
 
 // A year has one caption at most, and a change of mind comes first. Only a prime found is
@@ -85,7 +86,7 @@ pub fn draw(excerpt: Excerpt) -> List<Html> {
 }
 
 fn aside_text(text: Str) -> Html {
-  "<g font-style='italic' fill='#6f6757'>{paragraph(text, none)}</g>"
+  "<g font-style='italic' fill='{pencil}'>{paragraph(text, none)}</g>"
 }
 
 fn belief_text(excerpt: Excerpt, theory: Theory) -> Html {

@@ -6,8 +6,9 @@ import ./excerpt { Excerpt }
 import ./key
 import ./layout { cloth_edge, middle_of, pattern_edge, sky_edge, year_height }
 import ./lesson { Lesson, discoveries_needed, in_years }
-import ./motifs { Dye, Motif, Stamps, ink, legend, wax }
+import ./motifs { Motif, Stamps, legend }
 import ./pace { Pace }
+import ./palette { Dye, indigo, indigo_dot, indigo_ripple, ink, pale_indigo, wax, wax_outline }
 import ./pattern
 import ./press
 import ./theory { in_words }
@@ -18,7 +19,6 @@ const margin = 24
 const title_height = 150
 const head_height = key.height + title_height
 const hem_height = 230
-const indigo = "#1b2a6b"
 
 pub fn svg(teacher: Entrant, lesson: Lesson) -> Text {
   var stamps = Stamps()
@@ -62,8 +62,8 @@ fn sky_outline(length: Int) -> Html {
 
 fn textures() -> Html {
   """
-    <pattern id="ripples" width="36" height="36" patternUnits="userSpaceOnUse"><g fill="none" stroke="#263a88" stroke-width="1.5"><circle cx="18" cy="18" r="4"/><circle cx="18" cy="18" r="10"/><circle cx="18" cy="18" r="16"/></g><path d="M0 0h0M36 0h0M0 36h0M36 36h0" stroke="#3f57ad" stroke-width="4" stroke-linecap="round"/></pattern>
-    <pattern id="teeth" width="24" height="16" patternUnits="userSpaceOnUse"><rect width="24" height="16" fill="#c8252c"/><path d="M0 16L12 0L24 16Z" fill="#f6b21b" stroke="{ink}" stroke-width="1.5"/><circle cx="12" cy="11" r="2" fill="{ink}"/></pattern>
+    <pattern id="ripples" width="36" height="36" patternUnits="userSpaceOnUse"><g fill="none" stroke="{indigo_ripple}" stroke-width="1.5"><circle cx="18" cy="18" r="4"/><circle cx="18" cy="18" r="10"/><circle cx="18" cy="18" r="16"/></g><path d="M0 0h0M36 0h0M0 36h0M36 36h0" stroke="{indigo_dot}" stroke-width="4" stroke-linecap="round"/></pattern>
+    <pattern id="teeth" width="24" height="16" patternUnits="userSpaceOnUse"><rect width="24" height="16" fill="{Dye.scarlet.main}"/><path d="M0 16L12 0L24 16Z" fill="{Dye.marigold.main}" stroke="{ink}" stroke-width="1.5"/><circle cx="12" cy="11" r="2" fill="{ink}"/></pattern>
 
     """
 }
@@ -144,7 +144,7 @@ fn trophies(primes: [Int], y: Int, size: Int, edit stamps: Stamps) -> List<Html>
     trophy: Html = if primes.get(index) is some(prime) {
       stamps.print(Motif.of(prime), dye, size)
     } else {
-      "<circle r='{size / 2 - 2}' fill='none' stroke='#8fa6e6' stroke-width='3' stroke-dasharray='5 7'/>"
+      "<circle r='{size / 2 - 2}' fill='none' stroke='{pale_indigo}' stroke-width='3' stroke-dasharray='5 7'/>"
     }
 
     parts.push("<g transform='translate({x} {y})'>{trophy}</g>")
@@ -161,7 +161,7 @@ fn selvedges(years: Int) -> List<Html> {
   for side in [-1, 1] {
     x = side * (pattern_edge + width / 2)
     parts.push("""
-      <rect x="{x - width / 2}" y="{-head_height}" width="{width}" height="{height}" fill="{wax}" stroke="#cdbb90"/>
+      <rect x="{x - width / 2}" y="{-head_height}" width="{width}" height="{height}" fill="{wax}" stroke="{wax_outline}"/>
       <path d="M{side * pattern_edge} {-head_height}v{height}M{side * sky_edge} 0v{years * year_height}" stroke="{ink}" stroke-width="3"/>
 
       """)

@@ -134,7 +134,7 @@ test "each signal has a ribbon, stamped with its number as far as it got" {
   lesson = shown.lesson
   distance = lesson.sky.distance
   cloth = shown.cloth()
-  indigo = cloth.indigo()
+  sky = cloth.indigo()
   beads = cloth.stamps().filter(stamp => {
     stamp.x.abs() < viewer.sky_edge and 0 <= cloth.year_at(stamp.y) < cloth.years
   })
@@ -142,11 +142,11 @@ test "each signal has a ribbon, stamped with its number as far as it got" {
   var ribbons_seen = 0, beads_seen = 0
   for journey in journeys(lesson) {
     signal = journey.signal else continue
-    [ribbon] = indigo.ribbons.filter(each => journey.progress(each.from, distance) == 0.0)[..]
+    [ribbon] = sky.ribbons.filter(each => journey.progress(each.from, distance) == 0.0)[..]
       else panic("year {journey.sent} should have one {journey.direction} ribbon")
     reach = journey.progress(ribbon.to, distance) else panic("it isn't at the speed of light")
     expect if journey.is_lost {
-      0.0 < reach < 1.0 and indigo.cracks.has(ribbon.to)
+      0.0 < reach < 1.0 and sky.cracks.has(ribbon.to)
     } else {
       reach == 1.0
     }
@@ -167,7 +167,7 @@ test "each signal has a ribbon, stamped with its number as far as it got" {
   }
 
   // So there's no ribbon without a signal, and no stamp past the end of a ribbon.
-  expect ribbons_seen == indigo.ribbons.size and beads_seen == beads.size
+  expect ribbons_seen == sky.ribbons.size and beads_seen == beads.size
 }
 
 test "the indigo cracks once for each year of static, whether or not a signal was sent" {

@@ -5,8 +5,9 @@ import math { tau }
 import random
 import ./excerpt { Excerpt }
 import ./layout { middle_of, sky_edge, year_height }
-import ./motifs { Dye, Motif, Stamps, ink, short, wax }
+import ./motifs { Motif, Stamps, short }
 import ./pace { Pace }
+import ./palette { Dye, indigo_vein, ink, pale_indigo, wax }
 import ./press
 import ./radio { Direction, Signal }
 
@@ -116,8 +117,6 @@ pub fn ribbon_along(path: Str, dye: Dye, width: F64) -> Html {
     """
 }
 
-pub const vein_color = "#dfe7fb"
-
 // Veins that spread from one point, as when wax cracks.
 fn crackle(center: Point, edit rng: random.Rng) -> Html {
   var veins = "", hairs = ""
@@ -132,7 +131,7 @@ fn crackle(center: Point, edit rng: random.Rng) -> Html {
   }
 
   """
-    <g class="crackle"><path d="{hairs}" stroke="#8fa6e6" stroke-width="0.8"/><path d="{veins}" stroke="{vein_color}" stroke-width="1.6"/></g>
+    <g class="crackle"><path d="{hairs}" stroke="{pale_indigo}" stroke-width="0.8"/><path d="{veins}" stroke="{indigo_vein}" stroke-width="1.6"/></g>
 
     """
 }

@@ -1,9 +1,9 @@
 // The key to the cloth's colors and shapes.
 import markup
-import ./crossings { ribbon_along, vein_color }
+import ./crossings { ribbon_along }
 import ./layout { pattern_edge }
-import ./motifs { Dye, Stamps, wax }
-import ./pattern { mistake_ground }
+import ./motifs { Stamps }
+import ./palette { Dye, indigo_vein, mistake_ground, wax }
 
 pub const height = 72
 const columns = 5
@@ -41,7 +41,7 @@ fn patch(color: Literal) -> Html {
 }
 
 fn cracks() -> Html {
-  "<path d='M-15 -8l8 1l7 7l6 -8l9 -3M0 0l8 3l6 9M0 0l-7 5l-2 9M0 0l-2 -14' fill='none' stroke='{vein_color}' stroke-width='1.6'/>"
+  "<path d='M-15 -8l8 1l7 7l6 -8l9 -3M0 0l8 3l6 9M0 0l-7 5l-2 9M0 0l-2 -14' fill='none' stroke='{indigo_vein}' stroke-width='1.6'/>"
 }
 
 // Short pieces of ribbon, one above another.

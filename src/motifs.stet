@@ -3,6 +3,7 @@
 import markup
 import math { tau }
 import ./numbers { is_prime }
+import ./palette { Dye, ink, wax }
 
 // A rosette has as many petals as its number, and a block has as many tiles, if they can be seen.
 // A pupil who is wrong makes rosettes of numbers that aren't prime, and blocks with a tile left
@@ -12,21 +13,6 @@ pub type Motif = rosette(Int) | block(Int)
 pub fn Motif.of(number: Int) -> Motif {
   if is_prime(number) { :rosette(number) } else { :block(number) }
 }
-
-pub table Dye | main: Literal | accent: Literal {
-  marigold    | "#f6b21b"     | "#c8252c"
-  flame       | "#ec6a1a"     | "#fbeecb"
-  scarlet     | "#c8252c"     | "#f6b21b"
-  lagoon      | "#16a596"     | "#fbeecb"
-  lime        | "#a5c93a"     | "#0c6f68"
-  ivory       | "#fbeecb"     | "#ec6a1a"
-  woad        | "#27408f"     | "#fbeecb"
-  orchid      | "#f58ac0"     | "#5d1a78"
-}
-
-pub const ink = "#120d2b"
-pub const wax = "#fbeecb"
-pub const paper = "#f6f1e6"  // the page around the cloth
 
 // Remembers which motifs have been used, so that each is drawn in full just once.
 pub type Stamps { used: Set<Motif> = Set() }

@@ -3,9 +3,10 @@
 import markup
 import ./excerpt { Excerpt }
 import ./layout { middle_of, pattern_edge, sky_edge, year_height }
-import ./motifs { Dye, Motif, Stamps, ink, wax }
+import ./motifs { Motif, Stamps }
 import ./numbers { is_prime }
 import ./pace { Pace }
+import ./palette { Dye, ink, mistake_ground, wax, wax_outline, wax_shadow }
 import ./press
 import ./theory { Theory }
 
@@ -59,8 +60,6 @@ fn our_look(square: Square, year: Int) -> Look {
     :block(_) => Look { motif, dye: :lagoon, ground: Dye.ivory.main }
   }
 }
-
-pub const mistake_ground = "#5d1a78"
 
 // A mistake gets the other motif, in colors that appear nowhere in our half. The large square shows
 // the theory's first mistake, so that a wrong theory can't hide by getting the repeat right.
@@ -118,7 +117,7 @@ fn undyed(year: Int) -> Html {
 
 pub fn textures() -> Html {
   """
-    <pattern id="undyed" width="{small}" height="{small}" patternUnits="userSpaceOnUse"><rect width="{small}" height="{small}" fill="{wax}" stroke="#dccca2"/><circle cx="{small / 2}" cy="{small / 2}" r="9" fill="none" stroke="#cdbb90" stroke-width="2" stroke-dasharray="2 3"/></pattern>
+    <pattern id="undyed" width="{small}" height="{small}" patternUnits="userSpaceOnUse"><rect width="{small}" height="{small}" fill="{wax}" stroke="{wax_shadow}"/><circle cx="{small / 2}" cy="{small / 2}" r="9" fill="none" stroke="{wax_outline}" stroke-width="2" stroke-dasharray="2 3"/></pattern>
 
     """
 }

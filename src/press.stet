@@ -3,8 +3,11 @@
 import markup
 import ./excerpt { Excerpt }
 import ./layout { cloth_edge, middle_of }
-import ./motifs { Dye, Motif, ink, legend, paper, wax }
+import ./motifs { Motif, legend }
 import ./pace { Pace }
+import ./palette {
+  Dye, axle, ink, paper, wax, wax_outline, wax_shadow, wood, wood_grain, wood_shine,
+}
 
 const style: Html = embed "press.html"
 
@@ -52,12 +55,12 @@ pub fn roller(excerpt: Excerpt, pace: Pace) -> Html {
   """
     <g class="roller" transform="translate(0 {bottom})" style="--bottom:{bottom}px;animation-duration:{pace.printing_ms}ms">
     <rect x="{-2 * edge}" width="{4 * edge}" height="{bottom}" fill="{paper}"/>
-    <rect x="{-edge}" width="{2 * edge}" height="100" fill="{wax}" stroke="#cdbb90"/>
-    <path d="M{-edge} 106h{2 * edge}" stroke="#dccca2" stroke-width="12" stroke-dasharray="1.5 3"/>
-    <g stroke="{ink}" stroke-width="2"><rect x="{-edge - 20}" y="10" width="{2 * edge + 40}" height="12" rx="6" fill="#4a2a17"/>
-    <rect x="{-edge - 6}" width="{2 * edge + 12}" height="32" rx="7" fill="#b4622d"/></g>
-    <path d="M{-edge} 8h{2 * edge}" stroke="#eaa96b" stroke-width="5"/>
-    <path d="M{-edge} 20h{2 * edge}" stroke="#7c3d19" stroke-width="10" stroke-dasharray="3 6"/>
+    <rect x="{-edge}" width="{2 * edge}" height="100" fill="{wax}" stroke="{wax_outline}"/>
+    <path d="M{-edge} 106h{2 * edge}" stroke="{wax_shadow}" stroke-width="12" stroke-dasharray="1.5 3"/>
+    <g stroke="{ink}" stroke-width="2"><rect x="{-edge - 20}" y="10" width="{2 * edge + 40}" height="12" rx="6" fill="{axle}"/>
+    <rect x="{-edge - 6}" width="{2 * edge + 12}" height="32" rx="7" fill="{wood}"/></g>
+    <path d="M{-edge} 8h{2 * edge}" stroke="{wood_shine}" stroke-width="5"/>
+    <path d="M{-edge} 20h{2 * edge}" stroke="{wood_grain}" stroke-width="10" stroke-dasharray="3 6"/>
     <g fill="{Dye.woad.main}" font-style="italic">{lines}</g></g>
     """
 }
