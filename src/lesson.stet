@@ -6,6 +6,7 @@ import ./radio { Direction, Reception, Signal, Sky }
 import ./replay { pupil_after, teacher_after }
 import ./teacher { Habit, Teacher, with_rests }
 import ./theory { Theory }
+import ./foresight
 
 // A lesson has succeeded once this many discoveries have reached Earth.
 pub const discoveries_needed = 3
@@ -162,52 +163,6 @@ pub fn teach(
   }
 
   lesson
-}
-
-// Two teachers meet the very same pupil. It can't tell them apart, in what it says or believes,
-// until light has had time to bring it a signal in which they differ.
-pub proof fn pupil_cannot_foresee(
-  habits: Set<Habit>,
-  other_habits: Set<Habit>,
-  opening: Opening,
-  character: Character,
-  sky: Sky,
-  max_years: Int,
-  now: Size,
-) {
-  spec a = teach(habits, opening, character, sky, max_years).years
-  spec b = teach(other_habits, opening, character, sky, max_years).years
-
-  require now < a.size, now < b.size
-  require every then in 0..=now - sky.distance { a[then].earth_sent == b[then].earth_sent }
-
-  claim a[now].pupil_sent == b[now].pupil_sent and identical(a[now].theory, b[now].theory)
-
-  // So far, the pupil has heard the same in both lessons.
-  prove a[..now + 1].map(each => each.pupil_heard) == b[..now + 1].map(each => each.pupil_heard)
-}
-
-// Likewise, a teacher can't tell two pupils apart until an answer in which they differ has had time
-// to arrive.
-pub proof fn teacher_cannot_foresee(
-  habits: Set<Habit>,
-  opening: Opening,
-  character: Character,
-  other_character: Character,
-  sky: Sky,
-  max_years: Int,
-  now: Size,
-) {
-  spec a = teach(habits, opening, character, sky, max_years).years
-  spec b = teach(habits, opening, other_character, sky, max_years).years
-
-  require now < a.size, now < b.size
-  require every then in 0..=now - sky.distance { a[then].pupil_sent == b[then].pupil_sent }
-
-  claim a[now].earth_sent == b[now].earth_sent
-
-  // So far, Earth has heard the same in both lessons.
-  prove a[..now + 1].map(each => each.earth_heard) == b[..now + 1].map(each => each.earth_heard)
 }
 
 // What arrives in the year after those that have been recorded.
