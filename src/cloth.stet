@@ -5,14 +5,14 @@ import ./crossings
 import ./excerpt { Excerpt }
 import ./key
 import ./layout { cloth_edge, middle_of, pattern_edge, sky_edge, year_height }
-import ./lesson { Lesson, discoveries_needed, in_years }
+import ./lesson { Lesson, discoveries_needed }
 import ./motifs { Motif, Stamps, legend }
 import ./pace { Pace }
 import ./palette { Dye, indigo, indigo_dot, indigo_ripple, ink, pale_indigo, wax, wax_outline }
 import ./pattern
 import ./press
-import ./theory { in_words }
 import ./tournament { Entrant }
+import ./wording { in_words, in_years }
 
 const page_width = 1290
 const margin = 24

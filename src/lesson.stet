@@ -234,8 +234,3 @@ pub fn Lesson.is_stale(self, now: Int) -> Bool {
   :clear(:correction(number)) = @years[now].pupil_heard else return false
   @years[now - 1].theory is some(held) and not held.includes(number)
 }
-
-// A length of time, in words. Unlike with_noun, it puts no comma in "1000 years".
-pub fn in_years(count: Int) -> Text {
-  if count == 1 { "1 year" } else { "{count} years" }
-}

@@ -3,12 +3,12 @@ import cli
 import io
 import system
 import ./cloth
-import ./lesson { in_years }
 import ./opening { Opening }
 import ./options { Options, Plan }
 import ./report
 import ./tournament
 import ./watch
+import ./wording { in_years }
 
 const megabyte = 1_000_000
 const max_playable_bytes = 5 * megabyte

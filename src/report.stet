@@ -1,11 +1,11 @@
 // The standings and the lessons, as text for a terminal.
 import unicode
 import ./excerpt { Excerpt }
-import ./lesson { Lesson, in_years }
+import ./lesson { Lesson }
 import ./teacher { Habit }
-import ./theory { in_words }
 import ./tournament { Standing }
 import ./watch { Focus, Row }
+import ./wording { in_words, in_years }
 
 pub fn habits_table() -> Text {
   var rows = List<List<Text>>()

@@ -1,6 +1,7 @@
 // What a pupil can believe about Earth's numbers: a rule, and a list of exceptions to it.
 import ./miller_rabin
 import ./numbers { has_no_divisor, is_prime, is_square }
+import ./wording { in_words }
 
 // `complexity` is how far-fetched the rule seems to an average pupil. Every rule has no end of
 // members, so a pupil always has another guess to send.
@@ -102,18 +103,4 @@ pub fn Theory.small_print(self) -> Text {
 
 pub fn Theory.wording(self) -> Text {
   if @exceptions.is_empty() { "{@rule.wording}" } else { "{@rule.wording}, {@small_print()}" }
-}
-
-// Lists numbers as a sentence does: "9, 15 and 21".
-pub fn in_words(items: [Int]) -> Text {
-  var words = ""
-  for index, item in items {
-    if index > 0 {
-      words.add(if index == items.size - 1 { " and " } else { ", " })
-    }
-
-    words.add_int(item)
-  }
-
-  words
 }
