@@ -6,7 +6,6 @@ import ./radio { Direction, Reception, Signal, Sky }
 import ./replay { pupil_after, teacher_after }
 import ./teacher { Habit, Teacher, with_rests }
 import ./theory { Theory }
-import ./foresight
 
 // A lesson has succeeded once this many discoveries have reached Earth.
 pub const discoveries_needed = 3
