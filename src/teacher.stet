@@ -195,6 +195,7 @@ fn Teacher.say_last_primes(edit self, count: Int) {
 
   first = @recited.size - count
   for at in first..@recited.size {
+    // When this is the opening, the verse so far is just how its first primes are sent.
     invariant if (old @verse).is_empty() and first == 0 { @verse == with_rests(@recited[..at]) }
     invariant if run_end_after(@run_end, @verse) is some(latest) {
       latest == @recited[if at == first { @recited.size - 1 } else { at - 1 }]
