@@ -50,7 +50,8 @@ pub fn svg(teacher: Entrant, lesson: Lesson) -> Text {
     cloth,
   }
 
-  press.page(picture, pace).xml()
+  page = press.page(picture, pace)
+  page.xml()
 }
 
 fn sky_outline(length: Int) -> Html {

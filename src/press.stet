@@ -88,8 +88,8 @@ pub data Picture {
 }
 
 // Puts the picture on a page that plays it, and keeps the roller in view while it does.
-pub fn page(picture: Picture, pace: Pace) -> Html {
-  Picture { title, width, height, start, definitions, cloth } = picture
+pub fn page(take picture: Picture, pace: Pace) -> Html {
+  Picture { title, width, height, start, definitions, cloth } = take picture
 
   // While it plays, the page is cut to the window's height. Otherwise, somebody who had scrolled
   // down and then reloaded it would be left looking at blank paper. A very short page grows
