@@ -28,7 +28,10 @@ fn run(plan: Plan) -> u8 {
   )
 
   io.write_stdout("\n{report.story(shown, focus)}")
-  save(cloth.svg(shown.teacher, shown.lesson), given.cloth_path())
+
+  // A cloth can take as much memory as the whole tournament, so the other lessons are freed first.
+  (teacher, lesson) = watch.keep_only(standings, shown.place, shown.planet)
+  save(cloth.svg(teacher, lesson), given.cloth_path())
   0
 }
 

@@ -166,3 +166,13 @@ fn is_better(lesson: Lesson, other: Lesson) -> Bool {
 
   lesson.discoveries.size > other.discoveries.size
 }
+
+// Takes the teacher and the lesson of one row out of the standings, and frees the rest.
+pub fn keep_only(take standings: List<Standing>, place: Int, planet: Int) -> (Entrant, Lesson) {
+  claim identical(result.0, (old standings)[place].entrant)
+  claim identical(result.1, (old standings)[place].lessons[planet - 1])
+
+  var standing = standings.swap_remove(place)
+  lesson = standing.lessons.swap_remove(planet - 1)
+  (standing.entrant, lesson)
+}
